@@ -1,0 +1,164 @@
+// Settles one half hour: what the pool earned, what it was charged, and which sites pay for it.
+import ./shares { divide, is_proportional }
+import ./units { ExactYen, Kwh, YenPerKwh, value_of }
+
+pub type PenaltyRate = YenPerKwh where it >= 0
+
+// What the grid pays for each kWh, and what it charges for each kWh that the pool is short or over.
+pub data Prices { energy: YenPerKwh, shortage: PenaltyRate, surplus: PenaltyRate }
+
+// What one site was to send to the grid, and what it sent. A negative amount is drawn from the
+// grid.
+pub data Output { promised: Kwh, metered: Kwh }
+
+// What a site's error did to the pool's miss. `offset` is an error in a half hour when the pool as
+// a whole didn't miss.
+pub type Role = on_target | offset | caused | softened
+
+// One site's part of a half hour. An error is negative if the site was short.
+pub data Share { error: Kwh, role: Role, sales: ExactYen, penalty: ExactYen }
+
+// The pool's totals, with a share for each site. A miss is negative if the pool was short.
+pub type HalfHour {
+  pub readonly miss: Kwh,
+  pub readonly sales: ExactYen,
+  pub readonly penalty: ExactYen,
+  pub readonly shares: List<Share>,
+}
+  claim @shares.sum(share => share.sales) == @sales
+  claim @shares.sum(share => share.penalty) == @penalty
+  claim every share in @shares { share.penalty >= 0 }
+
+pub data TooLarge {}
+
+// Up to this, a whole month of half hours adds up within the 64 bits of an ExactYen.
+const max_value: ExactYen = 10_000_000_000
+
+// Whether all the energy in a half hour, at its highest price, is worth at most `max_value`. Every
+// amount that is worked out from them is within that worth.
+fn is_within_range(outputs: [Output], prices: Prices) -> Bool {
+  energy =
+    outputs.sum(output => i128(output.promised.units).abs() + i128(output.metered.units).abs())
+  highest_penalty = max(prices.shortage.units, prices.surplus.units)
+  highest_price = max(i128(prices.energy.units).abs(), max(highest_penalty, 1))
+  energy <= max_value.units / highest_price
+}
+
+fn Output.error(self) -> Kwh { @metered - @promised }
+
+fn Prices.penalty_for(self, miss: Kwh) -> ExactYen {
+  value_of(miss.abs(), if miss < 0 { @shortage } else { @surplus })
+}
+
+fn role_of(error: Kwh, miss: Kwh) -> Role {
+  if error == 0 { return :on_target }
+  if miss == 0 { return :offset }
+  if (error < 0) == (miss < 0) { :caused } else { :softened }
+}
+
+// How far `amount` goes in the direction of `miss`, in Wh, or 0 if it goes the other way.
+fn part_toward(amount: Kwh, miss: Kwh) -> Int {
+  if miss < 0 { max(-amount.units, 0) } else { max(amount.units, 0) }
+}
+
+spec fn grid_charge(miss: Int, prices: Prices) -> Int {
+  max(-miss, 0) * prices.shortage.units + max(miss, 0) * prices.surplus.units
+}
+
+spec fn costly_part(error: Int, miss: Int) -> Int {
+  max(if miss < 0 { -error } else { error }, 0)
+}
+
+// Divides the penalty for `miss` among the errors in its direction.
+fn divide_penalty(errors: [Kwh], miss: Kwh, prices: Prices) -> List<ExactYen> {
+  proved require miss == errors.sum()
+  claim every i, penalty in result { penalty.units <= grid_charge(errors[i].units, prices) }
+  claim every i, penalty in result {
+    grid_charge(miss.units, prices) == 0
+      or is_proportional(
+        penalty.units,
+        grid_charge(miss.units, prices),
+        costly_part(errors[i].units, miss.units),
+        errors.sum(error => costly_part(error.units, miss.units)),
+      )
+  }
+
+  weights = errors.map(error => part_toward(error, miss))
+  penalties = divide(prices.penalty_for(miss), weights)
+  spec rate = if miss < 0 { prices.shortage.units } else { prices.surplus.units }
+  prove miss.abs().units <= weights.sum()
+  prove every i, penalty in penalties { penalty.units <= weights[i] * rate } by {
+    at_most_the_full_rate(penalty.units, miss.abs().units, rate, weights[i], weights.sum())
+  }
+
+  penalties
+}
+
+proof fn at_most_the_full_rate(share: Int, miss: Int, rate: Int, weight: Int, whole: Int) {
+  require 0 <= miss <= whole, rate >= 0, weight >= 0
+  claim if is_proportional(share, miss * rate, weight, whole) { share <= weight * rate }
+}
+
+// Returns a share for each of `outputs`, in the same order.
+pub fn settle(outputs: [Output], prices: Prices) -> HalfHour {
+  claim fails == not is_within_range(outputs, prices)
+  claim if succeeds { result.shares.size == outputs.size }
+  claim if succeeds {
+    every i, share in result.shares {
+      share.error == outputs[i].metered - outputs[i].promised
+        and share.sales.units == outputs[i].metered.units * prices.energy.units
+    }
+  }
+
+  // Surpluses offset shortages, and the grid charges only for what's left.
+  claim if succeeds { result.miss == result.shares.sum(share => share.error) }
+  claim if succeeds {
+    result.penalty.units == grid_charge(result.miss.units, prices)
+  }
+
+  // A site whose error reduced the miss pays nothing, and nor does one that made no error.
+  claim if succeeds {
+    every share in result.shares {
+      if share.penalty != 0 {
+        (share.error < 0 and result.miss < 0) or (share.error > 0 and result.miss > 0)
+      }
+    }
+  }
+
+  // The others pay in proportion to their errors.
+  claim if succeeds and result.penalty > 0 {
+    every share in result.shares {
+      is_proportional(
+        share.penalty.units,
+        result.penalty.units,
+        costly_part(share.error.units, result.miss.units),
+        result.shares.sum(other => costly_part(other.error.units, result.miss.units)),
+      )
+    }
+  }
+
+  // Nobody pays more in the pool than the grid would have charged them alone.
+  claim if succeeds {
+    every share in result.shares {
+      share.penalty.units <= grid_charge(share.error.units, prices)
+    }
+  }
+
+  if not is_within_range(outputs, prices) { fail TooLarge {} }
+
+  errors = outputs.map(output => output.error())
+  miss = errors.sum()
+  penalty = prices.penalty_for(miss)
+  penalties = divide_penalty(errors, miss, prices)
+  shares = List.filled_by(outputs.size, i => Share {
+    error: errors[i],
+    role: role_of(errors[i], miss),
+    sales: value_of(outputs[i].metered, prices.energy),
+    penalty: penalties[i],
+  })
+
+  prove shares.map(share => share.error) == errors
+  prove shares.sum(share => costly_part(share.error.units, miss.units))
+    == errors.sum(error => costly_part(error.units, miss.units))
+  HalfHour { miss, sales: shares.sum(share => share.sales), penalty, shares }
+}
