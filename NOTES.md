@@ -26,3 +26,11 @@
 5. No owner pays more in penalties in a month than their cap. The aggregator absorbs the rest, and
    it never falls on another owner.
 6. Only a battery that helped is rewarded, and never with more than the penalty that it saved.
+
+## Other rules
+
+- A meter can't tell what an order took from what a cloud took, so a site under a shutdown order is
+  never short. What it sends beyond the order's limit, or beyond its promise, is a surplus.
+- All metered energy is paid for, even if it broke an order. Output that an order took away isn't.
+- A half hour is refused if its energy, at its highest price, is worth over ten billion yen, since
+  a month of those could overflow. Promises and readings both count, and a price is at least ¥0.01.

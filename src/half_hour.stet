@@ -7,16 +7,27 @@ pub type PenaltyRate = YenPerKwh where it >= 0
 // What the grid pays for each kWh, and what it charges for each kWh that the pool is short or over.
 pub data Prices { energy: YenPerKwh, shortage: PenaltyRate, surplus: PenaltyRate }
 
-// What one site was to send to the grid, and what it sent. A negative amount is drawn from the
-// grid.
-pub data Output { promised: Kwh, metered: Kwh }
+pub type Limit = Kwh where it >= 0
+
+// What one site was to send to the grid, and what it sent. Energy that it draws is negative.
+pub data Output {
+  promised: Kwh,
+  metered: Kwh,
+  limit: Limit? = none,  // The most that a shutdown order let it send, if it was under one.
+}
 
 // What a site's error did to the pool's miss. `offset` is an error in a half hour when the pool as
 // a whole didn't miss.
 pub type Role = on_target | offset | caused | softened
 
 // One site's part of a half hour. An error is negative if the site was short.
-pub data Share { error: Kwh, role: Role, sales: ExactYen, penalty: ExactYen }
+pub data Share {
+  error: Kwh,
+  excused: Kwh,  // The part of its promise that a shutdown order waived.
+  role: Role,
+  sales: ExactYen,
+  penalty: ExactYen,
+}
 
 // The pool's totals, with a share for each site. A miss is negative if the pool was short.
 pub type HalfHour {
@@ -44,7 +55,20 @@ fn is_within_range(outputs: [Output], prices: Prices) -> Bool {
   energy <= max_value.units / highest_price
 }
 
-fn Output.error(self) -> Kwh { @metered - @promised }
+// The output that a site is judged against. A meter can't tell what an order took from what a cloud
+// took, so a site under an order is never short. What it sends beyond the limit is a surplus.
+fn Output.target(self) -> Kwh {
+  limit = @limit else return @promised
+  min(@promised, min(@metered, limit))
+}
+
+fn Output.error(self) -> Kwh { @metered - @target() }
+
+// Whatever a site could have sent without the order, obeying it never adds to the site's error.
+pub proof fn obeying_never_adds_to_an_error(obeyed: Output, available: Kwh) {
+  require obeyed.limit is some(limit) and obeyed.metered <= min(limit, available)
+  claim 0 <= obeyed.error() <= max(Output { ..obeyed, metered: available, limit: none }.error(), 0)
+}
 
 fn Prices.penalty_for(self, miss: Kwh) -> ExactYen {
   value_of(miss.abs(), if miss < 0 { @shortage } else { @surplus })
@@ -105,8 +129,23 @@ pub fn settle(outputs: [Output], prices: Prices) -> HalfHour {
   claim if succeeds { result.shares.size == outputs.size }
   claim if succeeds {
     every i, share in result.shares {
-      share.error == outputs[i].metered - outputs[i].promised
+      share.error == outputs[i].metered - (outputs[i].promised - share.excused)
         and share.sales.units == outputs[i].metered.units * prices.energy.units
+    }
+  }
+
+  // Only an order excuses anything. A site that obeyed one and sent no more than it had promised
+  // pays nothing, and adds nothing to the miss.
+  claim if succeeds {
+    every i, share in result.shares {
+      match outputs[i].limit {
+        none => share.excused == 0
+        some(limit) => if outputs[i].metered <= min(limit, outputs[i].promised) {
+          share.error == 0 and share.penalty == 0
+        } else {
+          share.error == outputs[i].metered - min(limit, outputs[i].promised)
+        }
+      }
     }
   }
 
@@ -152,6 +191,7 @@ pub fn settle(outputs: [Output], prices: Prices) -> HalfHour {
   penalties = divide_penalty(errors, miss, prices)
   shares = List.filled_by(outputs.size, i => Share {
     error: errors[i],
+    excused: outputs[i].promised - outputs[i].target(),
     role: role_of(errors[i], miss),
     sales: value_of(outputs[i].metered, prices.energy),
     penalty: penalties[i],

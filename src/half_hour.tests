@@ -30,6 +30,27 @@ test "energy drawn from the grid, or sold at a negative price, costs its site" {
   expect settle([site(2, 2)], Prices { ..prices, energy: -1 }).sales == -2
 }
 
+test "a site that obeys a shutdown pays nothing, and nobody pays in its place" {
+  settled = settle([Output { promised: 5, metered: 0, limit: 0 }, site(5, 4)], prices)
+  expect settled.miss == -1
+  expect settled.penalties() == [0, 30]
+  expect settled.shares[0].excused == 5
+}
+
+test "a site that stays under its limit is never short" {
+  output = Output { promised: 5, metered: each(-0.01, 0, 2.9, 3), limit: each(3, 8) }
+  expect settle([output, site(5, each(0, 9))], prices).shares[0].role == :on_target
+}
+
+test "what a site sends in spite of an order is a surplus" {
+  settled = settle([Output { promised: 5, metered: 4, limit: 1 }], prices)
+  expect (settled.miss, settled.shares[0].excused, settled.shares[0].penalty) == (3, 4, 15)
+}
+
+test "an order doesn't excuse sending more than was promised" {
+  expect settle([Output { promised: 1, metered: 2, limit: 3 }], prices).penalties() == [5]
+}
+
 test "a half hour with no sites is empty" { expect settle([], prices).penalty == 0 }
 
 test "a half hour may be worth up to ten billion yen" {
