@@ -32,5 +32,9 @@
 - A meter can't tell what an order took from what a cloud took, so a site under a shutdown order is
   never short. What it sends beyond the order's limit, or beyond its promise, is a surplus.
 - All metered energy is paid for, even if it broke an order. Output that an order took away isn't.
+- A battery counts only as far as it moved its site away from the site's promise, and not at all if
+  the site broke an order. The batteries' saving is the penalty without those moves, less the real
+  one, and those that worked against the miss share it by their kWh.
+- A battery that overshoots can both earn a reward and pay for the miss that it made.
 - A half hour is refused if its energy, at its highest price, is worth over ten billion yen, since
   a month of those could overflow. Promises and readings both count, and a price is at least ¥0.01.

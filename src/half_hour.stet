@@ -13,6 +13,7 @@ pub type Limit = Kwh where it >= 0
 pub data Output {
   promised: Kwh,
   metered: Kwh,
+  battery: Kwh = 0,      // The part of `metered` that came from its battery. Charging is negative.
   limit: Limit? = none,  // The most that a shutdown order let it send, if it was under one.
 }
 
@@ -23,22 +24,27 @@ pub type Role = on_target | offset | caused | softened
 // One site's part of a half hour. An error is negative if the site was short.
 pub data Share {
   error: Kwh,
-  excused: Kwh,  // The part of its promise that a shutdown order waived.
+  excused: Kwh,     // The part of its promise that a shutdown order waived.
+  by_battery: Kwh,  // The part of its error that its battery made.
   role: Role,
   sales: ExactYen,
   penalty: ExactYen,
+  saved: ExactYen,  // The penalty that its battery saved the pool.
 }
 
 // The pool's totals, with a share for each site. A miss is negative if the pool was short.
 pub type HalfHour {
   pub readonly miss: Kwh,
+  pub readonly unaided_miss: Kwh,  // What the miss would have been without the batteries.
   pub readonly sales: ExactYen,
   pub readonly penalty: ExactYen,
+  pub readonly saved: ExactYen,
   pub readonly shares: List<Share>,
 }
   claim @shares.sum(share => share.sales) == @sales
   claim @shares.sum(share => share.penalty) == @penalty
-  claim every share in @shares { share.penalty >= 0 }
+  claim @shares.sum(share => share.saved) == @saved
+  claim every share in @shares { share.penalty >= 0 and share.saved >= 0 }
 
 pub data TooLarge {}
 
@@ -64,6 +70,14 @@ fn Output.target(self) -> Kwh {
 
 fn Output.error(self) -> Kwh { @metered - @target() }
 
+// A battery that kept to the site's promise, or only made up for its own panels, did nothing for
+// the rest of the pool. Nor may a site gain a reward by breaking an order.
+fn Output.error_by_battery(self) -> Kwh {
+  if @limit is some(limit) and @metered > limit { return 0 }
+  error = @error()
+  @battery.clamp(min(error, 0), max(error, 0))
+}
+
 // Whatever a site could have sent without the order, obeying it never adds to the site's error.
 pub proof fn obeying_never_adds_to_an_error(obeyed: Output, available: Kwh) {
   require obeyed.limit is some(limit) and obeyed.metered <= min(limit, available)
@@ -71,6 +85,8 @@ pub proof fn obeying_never_adds_to_an_error(obeyed: Output, available: Kwh) {
 }
 
 fn Prices.penalty_for(self, miss: Kwh) -> ExactYen {
+  claim result.units == grid_charge(miss.units, self) and result >= 0
+
   value_of(miss.abs(), if miss < 0 { @shortage } else { @surplus })
 }
 
@@ -89,6 +105,8 @@ spec fn grid_charge(miss: Int, prices: Prices) -> Int {
   max(-miss, 0) * prices.shortage.units + max(miss, 0) * prices.surplus.units
 }
 
+spec fn is_same_direction(a: Int, b: Int) -> Bool { (a < 0 and b < 0) or (a > 0 and b > 0) }
+
 spec fn costly_part(error: Int, miss: Int) -> Int {
   max(if miss < 0 { -error } else { error }, 0)
 }
@@ -96,6 +114,11 @@ spec fn costly_part(error: Int, miss: Int) -> Int {
 // Divides the penalty for `miss` among the errors in its direction.
 fn divide_penalty(errors: [Kwh], miss: Kwh, prices: Prices) -> List<ExactYen> {
   proved require miss == errors.sum()
+  claim result.size == errors.size and result.sum().units == grid_charge(miss.units, prices)
+  claim every i, penalty in result {
+    penalty == 0 or (penalty > 0 and is_same_direction(errors[i].units, miss.units))
+  }
+
   claim every i, penalty in result { penalty.units <= grid_charge(errors[i].units, prices) }
   claim every i, penalty in result {
     grid_charge(miss.units, prices) == 0
@@ -116,6 +139,34 @@ fn divide_penalty(errors: [Kwh], miss: Kwh, prices: Prices) -> List<ExactYen> {
   }
 
   penalties
+}
+
+// Divides the penalty that the batteries saved among those that worked against `unaided_miss`.
+fn divide_saving(by_battery: [Kwh], unaided_miss: Kwh, prices: Prices) -> List<ExactYen> {
+  claim result.size == by_battery.size
+  claim result.sum().units == max(
+    grid_charge(unaided_miss.units, prices)
+      - grid_charge(unaided_miss.units + by_battery.sum().units, prices),
+    0,
+  )
+  claim every i, saving in result {
+    saving == 0 or (saving > 0 and is_same_direction(-by_battery[i].units, unaided_miss.units))
+  }
+
+  miss = unaided_miss + by_battery.sum()
+  saved = max(prices.penalty_for(unaided_miss) - prices.penalty_for(miss), 0)
+  weights = by_battery.map(energy => part_toward(-energy, unaided_miss))
+  prove if saved > 0 {
+    is_same_direction(-by_battery.sum().units, unaided_miss.units)
+  }
+
+  prove if unaided_miss < 0 {
+    by_battery.sum().units <= weights.sum()
+  } else {
+    -by_battery.sum().units <= weights.sum()
+  }
+
+  divide(saved, weights)
 }
 
 proof fn at_most_the_full_rate(share: Int, miss: Int, rate: Int, weight: Int, whole: Int) {
@@ -158,9 +209,7 @@ pub fn settle(outputs: [Output], prices: Prices) -> HalfHour {
   // A site whose error reduced the miss pays nothing, and nor does one that made no error.
   claim if succeeds {
     every share in result.shares {
-      if share.penalty != 0 {
-        (share.error < 0 and result.miss < 0) or (share.error > 0 and result.miss > 0)
-      }
+      if share.penalty != 0 { is_same_direction(share.error.units, result.miss.units) }
     }
   }
 
@@ -183,22 +232,65 @@ pub fn settle(outputs: [Output], prices: Prices) -> HalfHour {
     }
   }
 
+  // Between them, the batteries are credited with just the penalty that they saved.
+  claim if succeeds {
+    result.unaided_miss == result.miss - result.shares.sum(share => share.by_battery)
+      and result.saved.units
+        == max(grid_charge(result.unaided_miss.units, prices) - result.penalty.units, 0)
+  }
+
+  // Only a battery that worked against the miss, and broke no order, gets any of that.
+  claim if succeeds {
+    every i, share in result.shares {
+      min(outputs[i].battery, 0) <= share.by_battery <= max(outputs[i].battery, 0)
+        and min(share.error, 0) <= share.by_battery <= max(share.error, 0)
+        and if outputs[i].limit is some(limit) and outputs[i].metered > limit {
+          share.by_battery == 0
+        }
+    }
+  }
+
+  claim if succeeds {
+    every share in result.shares {
+      if share.saved != 0 {
+        is_same_direction(-share.by_battery.units, result.unaided_miss.units)
+      }
+    }
+  }
+
   if not is_within_range(outputs, prices) { fail TooLarge {} }
 
   errors = outputs.map(output => output.error())
   miss = errors.sum()
   penalty = prices.penalty_for(miss)
   penalties = divide_penalty(errors, miss, prices)
+
+  by_battery = outputs.map(output => output.error_by_battery())
+  unaided_miss = miss - by_battery.sum()
+  savings = divide_saving(by_battery, unaided_miss, prices)
+
   shares = List.filled_by(outputs.size, i => Share {
     error: errors[i],
     excused: outputs[i].promised - outputs[i].target(),
+    by_battery: by_battery[i],
     role: role_of(errors[i], miss),
     sales: value_of(outputs[i].metered, prices.energy),
     penalty: penalties[i],
+    saved: savings[i],
   })
 
   prove shares.map(share => share.error) == errors
+  prove shares.map(share => share.penalty) == penalties
+  prove shares.map(share => share.by_battery) == by_battery
+  prove shares.map(share => share.saved) == savings
   prove shares.sum(share => costly_part(share.error.units, miss.units))
     == errors.sum(error => costly_part(error.units, miss.units))
-  HalfHour { miss, sales: shares.sum(share => share.sales), penalty, shares }
+  HalfHour {
+    miss,
+    unaided_miss,
+    sales: shares.sum(share => share.sales),
+    penalty,
+    saved: savings.sum(),
+    shares,
+  }
 }

@@ -2,6 +2,12 @@ const prices = Prices { energy: 10, shortage: 30, surplus: 5 }
 
 fn site(promised: Kwh, metered: Kwh) -> Output { Output { promised, metered } }
 
+fn with_battery(promised: Kwh, metered: Kwh, battery: Kwh) -> Output {
+  Output { promised, metered, battery }
+}
+
+fn HalfHour.savings(self) -> List<ExactYen> { @shares.map(share => share.saved) }
+
 fn HalfHour.penalties(self) -> List<ExactYen> { @shares.map(share => share.penalty) }
 
 fn HalfHour.roles(self) -> List<Role> { @shares.map(share => share.role) }
@@ -49,6 +55,36 @@ test "what a site sends in spite of an order is a surplus" {
 
 test "an order doesn't excuse sending more than was promised" {
   expect settle([Output { promised: 1, metered: 2, limit: 3 }], prices).penalties() == [5]
+}
+
+test "batteries that discharge into a shortage share the penalty that they saved" {
+  settled = settle([site(9, 1), with_battery(2, 3, 1), with_battery(2, 5, 2)], prices)
+  expect (settled.unaided_miss, settled.miss) == (-7, -4)
+  expect settled.savings() == [0, 30, 60]
+}
+
+test "a battery that soaks up a surplus is credited at the surplus rate" {
+  expect settle([site(1, 3), with_battery(2, 0, -2)], prices).savings() == [0, 10]
+}
+
+test "a battery that overshoots is credited only with the net saving, and pays for the new miss" {
+  settled = settle([site(2, 0), with_battery(0, 5, 5)], prices)
+  expect settled.savings() == [0, 45]
+  expect settled.penalties() == [0, 15]
+}
+
+test "a battery that didn't help the pool saves nothing" {
+  unhelpful = each(
+    with_battery(5, 3, -2),  // It charged during a shortage.
+    with_battery(5, 5, 2),  // It only kept its own site's promise.
+    with_battery(0, 99, 99),  // It made a miss that cost more.
+    Output { promised: 0, metered: 2, battery: 2, limit: 0 },  // It broke an order.
+  )
+  expect settle([site(5, 2), unhelpful], prices).savings() == [0, 0]
+}
+
+test "batteries that only cancel each other save nothing" {
+  expect settle([with_battery(0, 3, 3), with_battery(3, 0, -3)], prices).saved == 0
 }
 
 test "a half hour with no sites is empty" { expect settle([], prices).penalty == 0 }
