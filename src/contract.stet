@@ -1,7 +1,7 @@
 // An owner's contract, and what it pays them for a month.
 import ./units { ExactYen, Yen, round_down }
 
-type Hundredths = Decimal(2)
+pub type Hundredths = Decimal(2)
 pub type Percent = Hundredths where 0 <= it <= 100, "must be from 0 to 100"
 pub type Cap = Yen where it >= 0, "can't be negative"
 

@@ -1,0 +1,163 @@
+// Adds up a month's half hours for each owner, exactly, and closes the month in whole yen.
+import ./contract { Contract, Earnings }
+import ./half_hour { HalfHour, Share }
+import ./shares { is_within_a_yen, round_together }
+import ./units { ExactYen, Kwh, Yen, is_rounded_down, round_down }
+
+type Total = ExactYen where it >= 0
+
+// The totals for all of one owner's sites.
+pub data Account {
+  contract: Contract,
+  sales: ExactYen = 0,
+  penalty: Total = 0,
+  saved: Total = 0,
+  excused: Kwh = 0,
+  misses_caused: Int = 0,  // Each site counts once for each half hour.
+  misses_softened: Int = 0,
+}
+
+pub type Ledger {
+  pub readonly accounts: List<Account>,
+  pub readonly half_hours: Int = 0,
+  pub readonly sales: ExactYen = 0,
+  pub readonly penalty: ExactYen = 0,
+}
+  // All that the grid pays or charges is on some owner's account.
+  claim @accounts.sum(account => account.sales) == @sales
+  claim @accounts.sum(account => account.penalty) == @penalty
+
+pub data OwnerStatement {
+  owner: Text,
+  earnings: Earnings,
+  excused: Kwh,
+  misses_caused: Int,
+  misses_softened: Int,
+}
+
+pub data AggregatorStatement { fees: Yen, battery_rewards: Yen, absorbed: Yen, share: Yen }
+
+pub data Statement {
+  half_hours: Int,
+  sales: Yen,
+  penalty: Yen,
+  net_settlement: Yen,
+  owners: List<OwnerStatement>,
+  aggregator: AggregatorStatement,
+}
+
+pub fn Ledger.new(contracts: [Contract]) -> Ledger {
+  Ledger { accounts: contracts.map(contract => Account { contract }) }
+}
+
+fn Account.add(edit self, share: Share) {
+  @sales += share.sales
+  @penalty += share.penalty
+  @saved += share.saved
+  @excused += share.excused
+  if share.role is :caused { @misses_caused += 1 }
+  if share.role is :softened { @misses_softened += 1 }
+}
+
+spec fn penalty_of(owner: Int, shares: [Share], owners: [Size]) -> Int {
+  last = shares.last() else return 0
+  earlier = penalty_of(owner, shares[..shares.size - 1], owners)
+  if owners.get(shares.size - 1) == owner { earlier + last.penalty.units } else { earlier }
+}
+
+// `owners` has the index of the account that each of the half hour's shares belongs to.
+pub fn Ledger.record(edit self, half_hour: HalfHour, owners: [Size]) {
+  require owners.size == half_hour.shares.size
+  claim @sales == old @sales + half_hour.sales and @penalty == old @penalty + half_hour.penalty
+
+  // An owner is charged for their own sites, and nobody else's.
+  claim @accounts.size == old @accounts.size
+  claim every owner, account in @accounts {
+    account.penalty.units
+      == (old @accounts)[owner].penalty.units + penalty_of(owner, half_hour.shares, owners)
+  }
+
+  for i, share in half_hour.shares {
+    invariant @accounts.size == old @accounts.size
+    invariant every owner, account in @accounts {
+      account.penalty.units
+        == (old @accounts)[owner].penalty.units + penalty_of(owner, half_hour.shares[..i], owners)
+    }
+
+    invariant @accounts.sum(account => account.sales)
+      == @sales + half_hour.shares[..i].sum(done => done.sales)
+    invariant @accounts.sum(account => account.penalty)
+      == @penalty + half_hour.shares[..i].sum(done => done.penalty)
+
+    @accounts[owners[i]].add(share)
+  }
+
+  @half_hours += 1
+  @sales += half_hour.sales
+  @penalty += half_hour.penalty
+}
+
+pub spec fn Statement.is_balanced(self) -> Bool {
+  @owners.sum(owner => owner.earnings.payment) + @aggregator.share == @net_settlement
+}
+
+// Lists the owners in the order of their accounts.
+pub fn Ledger.statement(self) -> Statement {
+  claim result.is_balanced()
+  claim is_rounded_down(result.sales.units, @sales.units)
+    and is_rounded_down(result.penalty.units, @penalty.units)
+    and result.net_settlement == result.sales - result.penalty
+
+  // The aggregator's share is its own sum, and not whatever makes the statement balance.
+  claim result.aggregator.share
+    == result.owners.sum(owner => owner.earnings.fee)
+      - result.owners.sum(owner => owner.earnings.battery_reward)
+      - result.owners.sum(owner => owner.earnings.absorbed)
+
+  // Neither rounding nor anyone else's cap moves an owner's sales or penalty by as much as a yen.
+  claim result.owners.size == @accounts.size
+  claim every i, owner in result.owners {
+    is_within_a_yen(owner.earnings.sales.units, @accounts[i].sales.units)
+      and is_within_a_yen(owner.earnings.penalty.units, @accounts[i].penalty.units)
+      and @accounts[i].contract.is_honored(owner.earnings, @accounts[i].saved)
+  }
+
+  owner_sales = round_together(@accounts.map(account => account.sales))
+  owner_penalties = round_together(@accounts.map(account => ExactYen(account.penalty)))
+  var owners = List<OwnerStatement>()
+  for i, account in @accounts {
+    invariant owners.size == i
+    invariant owners.sum(owner => owner.earnings.payment)
+        + owners.sum(owner => owner.earnings.fee)
+        - owners.sum(owner => owner.earnings.battery_reward)
+        - owners.sum(owner => owner.earnings.absorbed)
+      == owner_sales[..i].sum() - owner_penalties[..i].sum()
+
+    owners.push(OwnerStatement {
+      owner: account.contract.owner,
+      earnings: account.contract.earnings(owner_sales[i], owner_penalties[i], account.saved),
+      excused: account.excused,
+      misses_caused: account.misses_caused,
+      misses_softened: account.misses_softened,
+    })
+  }
+
+  sales = round_down(@sales)
+  penalty = round_down(@penalty)
+  aggregator = aggregator_statement(owners)
+  Statement {
+    half_hours: @half_hours,
+    sales,
+    penalty,
+    net_settlement: sales - penalty,
+    owners,
+    aggregator,
+  }
+}
+
+fn aggregator_statement(owners: [OwnerStatement]) -> AggregatorStatement {
+  fees = owners.sum(owner => owner.earnings.fee)
+  battery_rewards = owners.sum(owner => owner.earnings.battery_reward)
+  absorbed = owners.sum(owner => owner.earnings.absorbed)
+  AggregatorStatement { fees, battery_rewards, absorbed, share: fees - battery_rewards - absorbed }
+}
