@@ -38,3 +38,11 @@
 - A battery that overshoots can both earn a reward and pay for the miss that it made.
 - A half hour is refused if its energy, at its highest price, is worth over ten billion yen, since
   a month of those could overflow. Promises and readings both count, and a price is at least ¥0.01.
+- Each owner's sales and penalty are rounded once, at the end of the month, so that they add up to
+  the pool's. The largest fractions round up, and a tie goes to the name that sorts first.
+- Fees and rewards round down. There's no fee on negative sales.
+- A cap limits an owner's penalties for the calendar month, over all their sites, before any reward.
+- A payment, or the aggregator's share, can be negative. Nothing is carried to the next month.
+- A site with neither a promise nor a reading takes no part in that half hour. If it has just one of
+  them, or the half hour has no prices, nothing is settled. A repeated record is refused too.
+- Where shutdown orders overlap, the lowest limit applies.

@@ -1,0 +1,186 @@
+// The library's front door. Give a Pool its contracts, then its sites, and then its prices,
+// promises, readings and shutdowns in any order. Then ask for a month's statement, or for the
+// breakdown of one half hour. A call that fails leaves the pool as it was.
+import time
+import ./contract { Contract }
+import ./half_hour { HalfHour, Limit, Output, Prices, TooLarge, settle }
+import ./ledger { Ledger, Statement }
+import ./period { Period, periods_in }
+import ./units { Kwh }
+
+// What a site sent to the grid, and how much of that came from its battery.
+pub data Reading { metered: Kwh, battery: Kwh = 0 }
+
+// An order to send at most `limit` in each half hour, from `from` up to but not including `until`.
+pub data Shutdown { from: Period, until: Period, limit: Limit = 0 }
+
+type Site {
+  owner: Text,
+  promises: Map<Period, Kwh> = Map(),
+  readings: Map<Period, Reading> = Map(),
+  shutdowns: List<Shutdown> = [],
+}
+
+pub type Pool {
+  contracts: Map<Text, Contract>,
+  sites: Map<Text, Site>,
+  prices: Map<Period, Prices>,
+}
+
+pub type Problem =
+  | unknown_owner(owner: Text)
+  | unknown_site(site: Text)
+  | repeated_owner(owner: Text)
+  | repeated_site(site: Text)
+  | repeated_prices(Period)
+  | repeated_promise(site: Text, Period)
+  | repeated_reading(site: Text, Period)
+  | empty_shutdown(site: Text)
+  | missing_prices(Period)
+  | missing_promise(site: Text, Period)
+  | missing_reading(site: Text, Period)
+  | too_large(Period)
+
+pub Problem is Shown {
+  fn text(self) -> Text {
+    match self {
+      :unknown_owner(owner) => "\"{owner}\" has no contract"
+      :unknown_site(site) => "there's no site \"{site}\""
+      :repeated_owner(owner) => "\"{owner}\" already has a contract"
+      :repeated_site(site) => "there's already a site \"{site}\""
+      :repeated_prices(period) => "{period} already has prices"
+      :repeated_promise(site, period) => "\"{site}\" already has a promise for {period}"
+      :repeated_reading(site, period) => "\"{site}\" already has a reading for {period}"
+      :empty_shutdown(site) => "a shutdown of \"{site}\" has to end after it starts"
+      :missing_prices(period) => "{period} has no prices"
+      :missing_promise(site, period) => "\"{site}\" has a reading for {period}, but no promise"
+      :missing_reading(site, period) => "\"{site}\" has a promise for {period}, but no reading"
+      :too_large(period) => "the energy in {period} is worth over ten billion yen"
+    }
+  }
+}
+
+pub fn Pool.new() -> Pool { Pool { contracts: Map(), sites: Map(), prices: Map() } }
+
+pub fn Pool.add_contract(edit self, take contract: Contract) {
+  if @contracts.has(contract.owner) { fail Problem.repeated_owner(contract.owner) }
+  @contracts[contract.owner] = contract
+}
+
+pub fn Pool.add_site(edit self, name: Str, owner: Str) {
+  if not @contracts.has(owner) { fail Problem.unknown_owner(owner) }
+  if @sites.has(name) { fail Problem.repeated_site(name) }
+  @sites[name] = Site { owner }
+}
+
+pub fn Pool.add_prices(edit self, period: Period, prices: Prices) {
+  if @prices.has(period) { fail Problem.repeated_prices(period) }
+  @prices[period] = prices
+}
+
+pub fn Pool.add_promise(edit self, name: Str, period: Period, promised: Kwh) {
+  edit site = @sites.get(name) else fail Problem.unknown_site(name)
+  if site.promises.has(period) { fail Problem.repeated_promise(name, period) }
+  site.promises[period] = promised
+}
+
+pub fn Pool.add_reading(edit self, name: Str, period: Period, reading: Reading) {
+  edit site = @sites.get(name) else fail Problem.unknown_site(name)
+  if site.readings.has(period) { fail Problem.repeated_reading(name, period) }
+  site.readings[period] = reading
+}
+
+pub fn Pool.add_shutdown(edit self, name: Str, shutdown: Shutdown) {
+  edit site = @sites.get(name) else fail Problem.unknown_site(name)
+  if shutdown.until <= shutdown.from { fail Problem.empty_shutdown(name) }
+  site.shutdowns.push(shutdown)
+}
+
+// Where orders overlap, the strictest applies.
+fn Site.limit_in(self, period: Period) -> Limit? {
+  claim (result is none) == not @shutdowns.any(order => order.from <= period < order.until)
+  claim every order in @shutdowns {
+    if order.from <= period < order.until { result is some(limit) and limit <= order.limit }
+  }
+
+  in_force = @shutdowns.filter(order => order.from <= period < order.until)
+  in_force.min_by(order => order.limit)?.limit
+}
+
+// A site, with the index of its owner's account.
+type Member { name: Str, site: read Site, account: Size }
+
+// Returns none if the site took no part in the period. A gap in just one of its records is refused,
+// since taking it for 0 would charge the owner for someone else's lost data.
+fn Member.output_in(self, period: Period) -> Output? {
+  match (@site.promises.get(period), @site.readings.get(period)) {
+    (none, none) => none
+    (none, some(_)) => fail Problem.missing_promise(@name, period)
+    (some(_), none) => fail Problem.missing_reading(@name, period)
+    (some(promised), some(reading)) => Output {
+      promised,
+      metered: reading.metered,
+      battery: reading.battery,
+      limit: @site.limit_in(period),
+    }
+  }
+}
+
+// Owners and sites are settled in order of name, so that the order in which they were added can't
+// decide a tie in the rounding.
+fn Pool.sorted_contracts(self) -> List<Contract> {
+  @contracts.values().sorted_by(contract => contract.owner[..])
+}
+
+fn Pool.members(self) -> List<Member> {
+  var accounts = Map<Text, Size>()
+  for account, contract in @sorted_contracts() { accounts[contract.owner] = account }
+
+  var members = List<Member>()
+  for name, site in @sites {
+    account = accounts.get(site.owner) else panic("a site's owner has a contract")
+    members.push(Member { name, site, account })
+  }
+
+  members.sort_by(member => member.name)
+  members
+}
+
+fn Pool.settle(self, period: Period, outputs: [Output]) -> HalfHour {
+  prices = @prices.get(period) else fail Problem.missing_prices(period)
+  settle(outputs, prices) catch TooLarge {} { fail Problem.too_large(period) }
+}
+
+// Lists every owner who has a contract, in order of name.
+pub fn Pool.statement(self, month: time.YearMonth) -> Statement {
+  claim if succeeds { result.is_balanced() }
+
+  members = @members()
+  var ledger = Ledger.new(@sorted_contracts())
+  for period in periods_in(month) {
+    var outputs = List<Output>(), accounts = List<Size>()
+    for member in members {
+      outputs.push(member.output_in(period) else continue)
+      accounts.push(member.account)
+    }
+
+    if not outputs.is_empty() { ledger.record(@settle(period, outputs), accounts) }
+  }
+
+  ledger.statement()
+}
+
+// The sites that took part in a half hour, in order of name. `outputs` and the half hour's shares
+// are in the same order.
+pub data Breakdown { sites: List<Text>, outputs: List<Output>, half_hour: HalfHour }
+
+pub fn Pool.breakdown(self, period: Period) -> Breakdown {
+  var sites = List<Text>(), outputs = List<Output>()
+  for member in @members() {
+    outputs.push(member.output_in(period) else continue)
+    sites.push(member.name)
+  }
+
+  half_hour = @settle(period, outputs)
+  Breakdown { sites, outputs, half_hour }
+}

@@ -1,0 +1,94 @@
+const april = time.YearMonth { year: 2027, month: 4 }
+const prices = Prices { energy: 10, shortage: 30, surplus: 5 }
+
+fn at(text: Str) -> Period { Period.parse("2027-{text}") else panic("that's a period") }
+
+fn noon() -> Period { at("04-10T12:00") }
+
+fn terms(owner: Str) -> Contract {
+  Contract { owner, fee_percent: 0, battery_percent: 0, penalty_cap: none }
+}
+
+// Each owner has one site, which has their name.
+fn pool_of(owners: [Str]) -> Pool {
+  var pool = Pool.new()
+  for owner in owners {
+    pool.add_contract(terms(owner))
+    pool.add_site(owner, owner)
+  }
+
+  pool
+}
+
+fn Pool.add_output(edit self, site: Str, period: Period, promised: Kwh, metered: Kwh) {
+  if not @prices.has(period) { @add_prices(period, prices) }
+  @add_promise(site, period, promised)
+  @add_reading(site, period, Reading { metered })
+}
+
+test "a statement covers its own month, from the first half hour to the last" {
+  var pool = pool_of(["a"])
+  pool.add_output("a", at("03-31T23:30"), 1, 1)
+  pool.add_output("a", at("04-01T00:00"), 2, 2)
+  pool.add_output("a", at("04-30T23:30"), 4, 4)
+  pool.add_output("a", at("05-01T00:00"), 8, 8)
+  statement = pool.statement(april)
+  expect (statement.half_hours, statement.sales) == (2, 60)
+}
+
+test "a shutdown includes its start but not its end, and the strictest order applies" {
+  var pool = pool_of(["a"])
+  pool.add_shutdown("a", Shutdown { from: at("04-10T12:00"), until: at("04-10T13:30"), limit: 2 })
+  pool.add_shutdown("a", Shutdown { from: at("04-10T12:30"), until: at("04-10T13:00") })
+  periods = ["11:30", "12:00", "12:30", "13:00", "13:30"].map(clock => at("04-10T{clock}"))
+  for period in periods { pool.add_output("a", period, 5, 0) }
+  expect periods.map(period => pool.breakdown(period).outputs[0].limit) == [none, 2, 0, 2, none]
+  expect pool.statement(april).owners[0].excused == 15
+}
+
+test "a spare yen goes to the same owner, whoever was added first" {
+  var pool = pool_of(each(["a", "b"], ["b", "a"]))
+  for site in ["a", "b"] { pool.add_output(site, noon(), 0.05, 0.05) }
+  expect pool.statement(april).owners.map(owner => "{owner.owner} {owner.earnings.payment}")
+    == ["a 1", "b 0"]
+}
+
+test "a site that took no part is left out of a breakdown" {
+  var pool = pool_of(["c", "b", "a"])
+  for site in ["c", "a"] { pool.add_output(site, noon(), 1, 1) }
+  expect pool.breakdown(noon()).sites == ["a", "c"]
+}
+
+test "a record that's repeated or names nobody is refused, and changes nothing" {
+  var pool = pool_of(["a"])
+  pool.add_output("a", noon(), 2, 1)
+  before = copy pool
+  expect pool.add_contract(terms("a")) fails :repeated_owner("a")
+  expect pool.add_site("a", "a") fails :repeated_site("a")
+  expect pool.add_site("b", "b") fails :unknown_owner("b")
+  expect pool.add_prices(noon(), Prices { ..prices, energy: 1 }) fails :repeated_prices(_)
+  expect pool.add_promise("a", noon(), 9) fails :repeated_promise("a", _)
+  expect pool.add_promise("b", noon(), 9) fails :unknown_site("b")
+  expect pool.add_reading("a", noon(), Reading { metered: 9 }) fails :repeated_reading("a", _)
+  expect pool.add_reading("b", noon(), Reading { metered: 9 }) fails :unknown_site("b")
+  expect pool.add_shutdown("a", Shutdown { from: noon(), until: noon() }) fails :empty_shutdown("a")
+  expect pool.add_shutdown("b", Shutdown {
+    from: noon(),
+    until: at("04-11T00:00"),
+  }) fails :unknown_site("b")
+
+  expect pool == before
+}
+
+test "a month with a gap in its records isn't settled" {
+  var pool = pool_of(["a", "b"])
+  pool.add_promise("a", noon(), 1)
+  expect pool.statement(april) fails :missing_reading("a", _)
+  pool.add_reading("a", noon(), Reading { metered: 1 })
+  expect pool.statement(april) fails :missing_prices(_)
+  pool.add_prices(noon(), prices)
+  pool.add_reading("b", noon(), Reading { metered: 1 })
+  expect pool.statement(april) fails :missing_promise("b", _)
+  pool.add_promise("b", noon(), 1_000_000_000)
+  expect pool.statement(april) fails :too_large(_)
+}
