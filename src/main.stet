@@ -4,7 +4,7 @@ import io
 import system
 import time
 import ./folder
-import ./period { periods_in }
+import ./period { Period, periods_in }
 import ./report
 
 // Divides a solar pool's earnings and penalties among its owners. FOLDER holds contracts.csv,
@@ -12,6 +12,8 @@ import ./report
 type Command =
   // print the statement for a month, such as 2027-04
   | statement(folder: cli.File, month: time.YearMonth)
+  // show who caused a half hour's miss, from a START such as 2027-04-10T11:30
+  | explain(folder: cli.File, start: Period)
 
 Command is cli.Cli
 
@@ -29,9 +31,16 @@ fn month_report(path: Path, month: time.YearMonth) -> Text {
   report.statement_text(month, statement)
 }
 
+fn half_hour_report(path: Path, start: Period) -> Text {
+  breakdown = folder.read_pool(path, start, start).breakdown(start)
+    else fail NoReadings { when: "{start}" }
+  report.breakdown_text(start, breakdown)
+}
+
 fn run(command: Command) -> Text {
   match command {
     :statement(files, month) => month_report(files.path(), month)
+    :explain(files, start) => half_hour_report(files.path(), start)
   }
 }
 

@@ -3,6 +3,7 @@ import server/scenarios { CommandResult, read_file, run_command, write_file }
 
 const example = embed "../example/"
 const expected_statement: Str = embed "../test/statement.out"
+const expected_breakdown: Str = embed "../test/explain.out"
 const april = "statement pool 2027-04"
 
 fn with_example(scene: fn()) {
@@ -25,6 +26,19 @@ fn refusal(message: Str) -> CommandResult {
 test "the example's statement" with scenarios {
   with_example(() => {
     expect run_command(april) == CommandResult { stdout: expected_statement }
+  })
+}
+
+test "the example's half hours, explained" with scenarios {
+  with_example(() => {
+    expect run_command("explain pool 2027-04-10T11:30")
+      == CommandResult { stdout: expected_breakdown }
+    expect run_command("explain pool 2027-04-10T12:00").stdout
+      .contains("baba-school  on target    40.000   40.000    0.000")
+    expect run_command("explain pool 2027-04-10T12:30").stdout
+      .contains("The pool was 4.250 kWh over, for a penalty of 17 yen.")
+    expect run_command("explain pool 2027-04-10T13:00")
+      == refusal("there are no readings for 2027-04-10T13:00")
   })
 }
 

@@ -174,13 +174,15 @@ pub fn Pool.statement(self, month: time.YearMonth) -> Statement {
 // are in the same order.
 pub data Breakdown { sites: List<Text>, outputs: List<Output>, half_hour: HalfHour }
 
-pub fn Pool.breakdown(self, period: Period) -> Breakdown {
+// Returns none if no site took part.
+pub fn Pool.breakdown(self, period: Period) -> Breakdown? {
   var sites = List<Text>(), outputs = List<Output>()
   for member in @members() {
     outputs.push(member.output_in(period) else continue)
     sites.push(member.name)
   }
 
+  if sites.is_empty() { return none }
   half_hour = @settle(period, outputs)
   Breakdown { sites, outputs, half_hour }
 }

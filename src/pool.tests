@@ -42,7 +42,8 @@ test "a shutdown includes its start but not its end, and the strictest order app
   pool.add_shutdown("a", Shutdown { from: at("04-10T12:30"), until: at("04-10T13:00") })
   periods = ["11:30", "12:00", "12:30", "13:00", "13:30"].map(clock => at("04-10T{clock}"))
   for period in periods { pool.add_output("a", period, 5, 0) }
-  expect periods.map(period => pool.breakdown(period).outputs[0].limit) == [none, 2, 0, 2, none]
+  expect periods.map(period => (try pool.breakdown(period)).outputs[0].limit)
+    == [none, 2, 0, 2, none]
   expect pool.statement(april).owners[0].excused == 15
 }
 
@@ -56,7 +57,8 @@ test "a spare yen goes to the same owner, whoever was added first" {
 test "a site that took no part is left out of a breakdown" {
   var pool = pool_of(["c", "b", "a"])
   for site in ["c", "a"] { pool.add_output(site, noon(), 1, 1) }
-  expect pool.breakdown(noon()).sites == ["a", "c"]
+  expect pool.breakdown(noon()) is some(breakdown) and breakdown.sites == ["a", "c"]
+  expect pool.breakdown(at("04-10T12:30")) is none
 }
 
 test "a record that's repeated or names nobody is refused, and changes nothing" {

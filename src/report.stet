@@ -1,10 +1,15 @@
 // Lays out results for people to read.
 import time
 import unicode { Align }
+import ./half_hour { Role }
 import ./ledger { OwnerStatement, Statement }
-import ./units { Yen }
+import ./period { Period }
+import ./pool { Breakdown }
+import ./units { ExactYen, Kwh, Yen }
 
 fn yen(amount: Yen) -> Text { amount.text().with_commas() }
+
+fn exact_yen(amount: ExactYen) -> Text { amount.text().without_trailing_zeros().with_commas() }
 
 // Aligns the first `text_columns` to the left, and the rest, which hold numbers, to the right.
 fn layout(rows: [List<Text>], text_columns: Size = 1) -> Text {
@@ -56,4 +61,41 @@ pub fn statement_text(month: time.YearMonth, statement: Statement) -> Text {
   title =
     "Statement for {month}, in yen: {statement.half_hours.with_noun("half hour", "half hours")}\n"
   [title, layout(earnings), layout(records), layout(totals)].join("\n")
+}
+
+table role_text(role: Role) -> Str {
+  :on_target => "on target"
+  :offset    => "offset"
+  :caused    => "caused"
+  :softened  => "softened"
+}
+
+fn miss_text(miss: Kwh) -> Text {
+  if miss < 0 { "{-miss} kWh short" } else if miss > 0 { "{miss} kWh over" } else { "on target" }
+}
+
+pub fn breakdown_text(start: Period, breakdown: Breakdown) -> Text {
+  settled = breakdown.half_hour
+  var rows: List<List<Text>> = [
+    ["Site", "Role", "Promised", "Excused", "Metered", "Error", "By battery", "Penalty", "Saved"],
+  ]
+  for i, share in settled.shares {
+    rows.push([
+      breakdown.sites[i],
+      role_text(share.role),
+      "{breakdown.outputs[i].promised}",
+      "{share.excused}",
+      "{breakdown.outputs[i].metered}",
+      "{share.error}",
+      "{share.by_battery}",
+      exact_yen(share.penalty),
+      exact_yen(share.saved),
+    ])
+  }
+
+  summary = """
+    The pool was {miss_text(settled.miss)}, for a penalty of {exact_yen(settled.penalty)} yen.
+    Without its batteries it would have been {miss_text(settled.unaided_miss)}.
+    """
+  "Half hour from {start}, in kWh and yen\n\n{layout(rows, text_columns: 2)}\n{summary}\n"
 }
