@@ -1,0 +1,80 @@
+#!/usr/bin/env python3
+"""Settles a whole 31-day month with the built program, and checks it against totals kept here.
+
+The optional argument is the number of sites.
+"""
+import os
+import random
+import re
+import subprocess
+import sys
+
+SITES = int(sys.argv[1]) if len(sys.argv) > 1 else 1000
+OWNERS = SITES // 2
+CAP = 3000
+rng = random.Random(1)
+
+
+def create(name, header):
+    file = open(name, "w")
+    print(header, file=file)
+    return file
+
+
+def start_of(period):
+    return f"2027-05-{period // 48 + 1:02}T{period % 48 // 2:02}:{period % 2 * 30:02}"
+
+
+def is_shut_down(site, period):
+    return site % 7 == 0 and 20 <= period % 48 < 28
+
+
+with create("contracts.csv", "owner,fee_percent,battery_percent,penalty_cap") as contracts:
+    contracts.writelines(f"owner-{owner},6.5,40,{CAP}\n" for owner in range(OWNERS))
+with create("sites.csv", "site,owner") as sites:
+    sites.writelines(f"site-{site},owner-{site % OWNERS}\n" for site in range(SITES))
+with create("shutdowns.csv", "site,from,until,limit_kwh") as shutdowns:
+    for site in range(0, SITES, 7):
+        for midnight in range(0, 31 * 48, 48):
+            print(f"site-{site},{start_of(midnight + 20)},{start_of(midnight + 28)},0", file=shutdowns)
+
+# Energy is in Wh and prices are in sen, so these totals are in 100,000ths of a yen.
+sales = penalty = 0
+with (
+    create("prices.csv", "start,energy,shortage,surplus") as prices,
+    create("promises.csv", "site,start,kwh") as promises,
+    create("readings.csv", "site,start,kwh,battery_kwh") as readings,
+):
+    for period in range(31 * 48):
+        start = start_of(period)
+        price, shortage, surplus = (rng.randint(1, 3000) for _ in range(3))
+        print(f"{start},{price / 100},{shortage / 100},{surplus / 100}", file=prices)
+        weather, miss = rng.uniform(0.8, 1.2), 0
+        for site in range(SITES):
+            promised = 500 + site % 2500
+            battery = rng.randint(-300, 300) if site % 5 == 0 else 0
+            metered = int(promised * weather * rng.uniform(0.7, 1.3)) + battery
+            if is_shut_down(site, period):
+                metered = battery = 0
+            else:
+                miss += metered - promised
+            sales += metered * price
+            promises.write(f"site-{site},{start},{promised / 1000}\n")
+            readings.write(f"site-{site},{start},{metered / 1000},{battery / 1000}\n")
+        penalty += -miss * shortage if miss < 0 else miss * surplus
+
+command = [os.environ["PROGRAM"], "statement", ".", "2027-05"]
+text = subprocess.run(command, check=True, stdout=subprocess.PIPE, text=True).stdout.replace(",", "")
+title, earnings = text.split("\n\n")[:2]
+totals = {label: int(amount) for label, amount in re.findall(r"^([A-Z]\D+?) +(-?\d+)$", text, re.M)}
+rows = [[int(cell) for cell in line.split()[1:]] for line in earnings.splitlines()[1:]]
+
+assert title.endswith("1488 half hours"), title
+assert len(rows) == OWNERS
+assert totals["Net settlement"] == sales // 100_000 - penalty // 100_000
+assert totals["Owners' payments"] == sum(row[-1] for row in rows)
+assert totals["Owners' payments"] + totals["Aggregator's share"] == totals["Net settlement"]
+assert totals["Absorbed under caps"] < 0 and totals["Battery rewards"] < 0
+for sold, fee, reward, charged, absorbed, payment in rows:
+    assert sold + fee + reward + charged + absorbed == payment
+    assert -(charged + absorbed) == min(-charged, CAP)
