@@ -97,9 +97,7 @@ fn model(terms: [Terms], slots: [Slot]) -> List<Earnings> {
 
 const may = time.YearMonth { year: 2027, month: 5 }
 
-fn nth_period(n: Int) -> Period {
-  Period { date: may.first_day().with_day(1 + n / 48), slot: n % 48 }
-}
+fn nth_period(n: Int) -> Period { Period(may.first_day().with_day(1 + n / 48), n % 48) }
 
 // Adds the owners and sites in the reverse of the model's order.
 fn pool_of(terms: [Terms], slots: [Slot]) -> Pool {

@@ -4,10 +4,24 @@ import time
 
 const periods_per_day = 48
 
-pub data Period { date: time.Date, slot: Slot }
+// Counts half hours from the start of 1970. A pool holds one for each promise and each reading, so
+// it's a single number.
+pub data Period { number: Int } where is_in_calendar(number.floor_div(periods_per_day))
+
+fn is_in_calendar(day: Int) -> Bool { time.DayNumber.of(day) is not none }
 
 // Counts half hours from midnight.
 pub type Slot = Int where 0 <= it < periods_per_day
+
+pub fn Period.new(date: time.Date, slot: Slot) -> Period {
+  Period { number: date.day_number() * periods_per_day + slot }
+}
+
+pub fn Period.date(self) -> time.Date {
+  time.Date.from_day_number(@number.floor_div(periods_per_day))
+}
+
+pub fn Period.slot(self) -> Slot { @number.floor_mod(periods_per_day) }
 
 pub Period is Ordered
 
@@ -15,7 +29,7 @@ pub Period is Shown, FromText {
   misfit = "must be the start of a half hour, such as 2027-01-08T12:30"
 
   fn text(self) -> Text {
-    "{@date}T{(@slot / 2).zero_pad(2)}:{(@slot % 2 * 30).zero_pad(2)}"
+    "{@date()}T{(@slot() / 2).zero_pad(2)}:{(@slot() % 2 * 30).zero_pad(2)}"
   }
 
   fn read(text: Str) -> Period? { Period.parse(text) }
@@ -28,10 +42,10 @@ pub fn Period.parse(text: Str) -> Period? {
   date = try time.Date.parse(bytes[..10])
   start = try time.TimeOfDay.parse(bytes[11..])
   if start.minute % 30 != 0 or start.second != 0 or start.ms != 0 { return none }
-  Period { date, slot: start.hour * 2 + start.minute / 30 }
+  Period(date, start.hour * 2 + start.minute / 30)
 }
 
 pub fn periods_in(month: time.YearMonth) -> List<Period> {
   days = month.first_day().through(month.last_day())
-  days.flat_map(date => List.filled_by(periods_per_day, slot => Period { date, slot }))
+  days.flat_map(date => List.filled_by(periods_per_day, slot => Period(date, slot)))
 }

@@ -1,10 +1,12 @@
-test "a period reads back as it's written" (period: Period) {
+test "a period reads back as it's written" (date: time.Date, slot: Slot) {
+  period = Period(date, slot)
+  expect (period.date(), period.slot()) == (date, slot)
   expect Period.parse("{period}") == period
 }
 
 test "each usual way to write a time is read" {
   text = each("2027-01-08T12:30", "2027-01-08 12:30:00", "2027-01-08T12:30:00+09:00")
-  expect Period.parse(text) == Period { date: time.Date { year: 2027, month: 1, day: 8 }, slot: 25 }
+  expect Period.parse(text) == Period(time.Date { year: 2027, month: 1, day: 8 }, 25)
 }
 
 test "a time that doesn't start a half hour in Japan is refused" {
