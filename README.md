@@ -1,4 +1,115 @@
 # Solar Pool Shortfall Charges
 
 A library, with a small command, that divides a solar pool's earnings and forecast penalties among
-its rooftops. SPEC.md has the brief, and NOTES.md the rules.
+its rooftops. Each half hour, surpluses offset shortages, the sites that erred in the costly
+direction share the grid's penalty, and batteries are credited with the penalty that they saved.
+Each month is closed in whole yen, under the owners' contracts. NOTES.md has the detailed rules, and
+the questions that SPEC.md leaves open.
+
+## The command
+
+Build it with `stet build`, and try it on the example:
+
+    $ tmp/main explain example 2027-04-10T11:30
+    Half hour from 2027-04-10T11:30, in kWh and yen
+
+    Site         Role      Promised  Excused  Metered    Error  By battery  Penalty  Saved
+    aoki-barn    caused      20.000    0.000    8.000  -12.000       0.000      240      0
+    aoki-house   softened     3.000    0.000    4.000    1.000       0.000        0      0
+    baba-school  caused      40.000    0.000   34.000   -6.000       0.000      120      0
+    chiba-shop   softened    10.000    0.000   15.000    5.000       5.000        0    150
+
+    The pool was 12.000 kWh short, for a penalty of 360 yen.
+    Without its batteries it would have been 17.000 kWh short.
+
+    $ tmp/main statement example 2027-04
+    Statement for 2027-04, in yen: 3 half hours
+
+    Owner  Sales  Fee  Battery reward  Penalty  Absorbed  Payment
+    Aoki     531  -26               0     -280        80      305
+    Baba     803  -40               0     -137         0      626
+    Chiba    356  -26              79        0         0      409
+
+    Owner  Misses caused  Misses softened  Excused kWh
+    Aoki               2                2        0.000
+    Baba               2                0       40.000
+    Chiba              0                3        0.000
+
+    Sales to the grid    1,690
+    Grid's penalty        -417
+    Net settlement       1,273
+
+    Fees                    92
+    Battery rewards        -79
+    Absorbed under caps    -80
+    Aggregator's share     -67
+    Owners' payments     1,340
+
+The folder holds six CSV files, each with a header. Rows about other months are left out.
+
+| File | Columns | |
+|-|-|-|
+| contracts.csv | owner, fee_percent, battery_percent, penalty_cap | The aggregator's part of the sales, the owner's part of what their batteries saved, and a monthly cap in yen, or blank for none |
+| sites.csv | site, owner | |
+| prices.csv | start, energy, shortage, surplus | In yen per kWh: the price of energy, and the two penalty rates |
+| promises.csv | site, start, kwh | |
+| readings.csv | site, start, kwh, battery_kwh | What the site sent to the grid, and how much of it came from a battery, or blank for none. Drawing and charging are negative |
+| shutdowns.csv | site, from, until, limit_kwh | The most that the site may send in each half hour, which is 0 for a full stop. `until` isn't included |
+
+Times are in Japan, on the hour or half hour. Energy has up to three decimal places, and prices and
+percentages up to two. "Misses caused" and "Misses softened" count each of an owner's sites once for
+each half hour. The command exits with 1 if the records are wrong or incomplete, with 2 for a wrong
+command line or a file that can't be read, and with 3 if its output was lost.
+
+A full month of 10,000 sites, which is 1 GB of CSV, takes about 10 seconds and 2 GB of memory.
+
+## The library
+
+Start from src/pool.stet, which reads no files. To settle a single half hour from plain values, use
+`settle` in src/half_hour.stet.
+
+```stet
+import ./contract { Contract }
+import ./half_hour { Prices }
+import ./period { Period }
+import ./pool { Pool, Reading }
+
+test "an owner is paid for 4 kWh, less the fee and a capped penalty" {
+  noon = Period.parse("2027-04-10T12:00") else panic("that's a half hour")
+  var roofs = Pool.new()
+  roofs.add_contract(Contract { owner: "Aoki", fee_percent: 5, battery_percent: 0, penalty_cap: 9 })
+  roofs.add_site("barn", "Aoki")
+  roofs.add_prices(noon, Prices { energy: 10, shortage: 30, surplus: 5 })
+  roofs.add_promise("barn", noon, 5)
+  roofs.add_reading("barn", noon, Reading { metered: 4 })
+
+  statement = roofs.statement(noon.date().year_month())
+  expect statement.owners[0].earnings.payment == 40 - 2 - 9
+  expect statement.aggregator.absorbed == 30 - 9
+}
+```
+
+## What's proved, and what's tested
+
+Proved of each half hour that's settled, given its sites' promises, readings and limits:
+- The sites' penalties add up to what the grid charges for the pool's net miss. They're in
+  proportion to the errors in its direction, to within ¥0.00001, and none is more than the grid
+  would have charged that site alone.
+- A site whose error went against the pool's miss, or that made none, pays no penalty.
+- A site that kept within a shutdown order and its promise pays no penalty, and adds nothing to the
+  miss. Obeying an order never makes a site's error larger.
+- The batteries' credits add up to the penalty that they saved, and go only to those that worked
+  against the miss and broke no order.
+
+Proved of each month's statement, given its half hours and whose sites they hold:
+- The owners' payments and the aggregator's share add up to the net settlement, in whole yen. That
+  share is the fees, less the rewards and what was absorbed.
+- An owner's penalty is less than a yen from the exact total for their own sites. They pay it up to
+  their cap, and the aggregator absorbs the rest.
+- Fees and rewards are the contract's percentages, rounded down.
+
+Only tested: matching records to their sites, owners and half hours; adding up each owner's sales
+and battery credits; how much credit each battery gets; who gets a spare yen; the counts of misses
+and excused energy; reading the files, and printing. All but the last two are compared with an
+independent model, on generated pools. Overflow is checked at run time, and a half hour that's large
+enough to cause it is refused.
