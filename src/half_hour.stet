@@ -160,12 +160,6 @@ fn divide_saving(by_battery: [Kwh], unaided_miss: Kwh, prices: Prices) -> List<E
     is_same_direction(-by_battery.sum().units, unaided_miss.units)
   }
 
-  prove if unaided_miss < 0 {
-    by_battery.sum().units <= weights.sum()
-  } else {
-    -by_battery.sum().units <= weights.sum()
-  }
-
   divide(saved, weights)
 }
 

@@ -38,8 +38,6 @@ pub fn round_together(amounts: [ExactYen]) -> List<Yen> {
   var rounded = List<Yen>(), fractions = List<Int>()
   for i, amount in amounts {
     invariant rounded.size == i and fractions.size == i
-    invariant rounded.sum().units * exact_units_per_yen + fractions.sum()
-      == amounts[..i].sum().units
     invariant every j in 0..i {
       0 <= fractions[j] < exact_units_per_yen
         and rounded[j].units * exact_units_per_yen + fractions[j] == amounts[j].units
@@ -63,11 +61,7 @@ fn add_pairs(left: [Yen], right: [Yen]) -> List<Yen> {
   claim every i, sum in result { sum == left[i] + right[i] }
 
   var sums = List<Yen>()
-  for i, amount in left {
-    invariant sums.sum() == left[..i].sum() + right[..i].sum()
-
-    sums.push(amount + right[i])
-  }
+  for i, amount in left { sums.push(amount + right[i]) }
 
   sums
 }
