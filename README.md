@@ -108,8 +108,8 @@ Proved of each month's statement, given its half hours and whose sites they hold
   their cap, and the aggregator absorbs the rest.
 - Fees and rewards are the contract's percentages, rounded down.
 
-Only tested: matching records to their sites, owners and half hours; adding up each owner's sales
-and battery credits; how much credit each battery gets; who gets a spare yen; the counts of misses
-and excused energy; reading the files, and printing. All but the last two are compared with an
-independent model, on generated pools. Overflow is checked at run time, and a half hour that's large
-enough to cause it is refused.
+Only tested, with examples and against a plain model on generated pools: matching records to their
+sites, half hours and contracts; adding up each owner's sales and battery credits; how much credit
+each battery gets; who gets a spare yen; and the counts of misses and excused energy. Reading the
+files and printing are tested with examples. Overflow is checked at run time, and a half hour that's
+large enough to cause it is refused.
