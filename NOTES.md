@@ -37,7 +37,8 @@
   one, and those that worked against the miss share it by their kWh.
 - A battery that overshoots can both earn a reward and pay for the miss that it made.
 - A half hour is refused if its energy, at its highest price, is worth over ten billion yen, since
-  a month of those could overflow. Promises and readings both count, and a price is at least ¥0.01.
+  a month of those could overflow. Promises and readings both count, at no less than ¥0.01 a kWh.
+- Energy prices may be negative. Penalty rates may not.
 - Each owner's sales and penalty are rounded once, at the end of the month, so that they add up to
   the pool's. The largest fractions round up, and a tie goes to the name that sorts first.
 - Fees and rewards round down. There's no fee on negative sales.
