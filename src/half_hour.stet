@@ -78,10 +78,19 @@ fn Output.error_by_battery(self) -> Kwh {
   @battery.clamp(min(error, 0), max(error, 0))
 }
 
-// Whatever a site could have sent without the order, obeying it never adds to the site's error.
-pub proof fn obeying_never_adds_to_an_error(obeyed: Output, available: Kwh) {
-  require obeyed.limit is some(limit) and obeyed.metered <= min(limit, available)
-  claim 0 <= obeyed.error() <= max(Output { ..obeyed, metered: available, limit: none }.error(), 0)
+// Compares a site that kept within an order with the same site under none, sending `available`.
+pub proof fn obeying_never_adds_to_an_error(obeyed: Output, limit: Limit, available: Kwh) {
+  require obeyed.limit == limit and obeyed.metered <= min(limit, available)
+  spec without_order = Output { ..obeyed, metered: available, limit: none }.error()
+
+  // If it sent all that it could, its error is no larger, and isn't in the other direction.
+  claim if obeyed.metered == min(limit, available) {
+    min(without_order, 0) <= obeyed.error() <= max(without_order, 0)
+  }
+
+  // However little it sent, the order adds to no surplus, and a full stop leaves no shortage.
+  claim obeyed.error() <= max(without_order, 0)
+  claim if limit == 0 { obeyed.error() >= 0 }
 }
 
 fn Prices.penalty_for(self, miss: Kwh) -> ExactYen {
@@ -174,21 +183,24 @@ pub fn settle(outputs: [Output], prices: Prices) -> HalfHour {
   claim if succeeds { result.shares.size == outputs.size }
   claim if succeeds {
     every i, share in result.shares {
-      share.error == outputs[i].metered - (outputs[i].promised - share.excused)
+      share.error == outputs[i].error()
+        and share.error == outputs[i].metered - (outputs[i].promised - share.excused)
         and share.sales.units == outputs[i].metered.units * prices.energy.units
     }
   }
 
-  // Only an order excuses anything. A site that obeyed one and sent no more than it had promised
-  // pays nothing, and adds nothing to the miss.
+  // Only an order excuses anything, and a partial one excuses just the part of the promise above
+  // its limit. A site that obeyed a full stop, and sent no more than it had promised, pays nothing
+  // and adds nothing to the miss.
   claim if succeeds {
     every i, share in result.shares {
       match outputs[i].limit {
         none => share.excused == 0
-        some(limit) => if outputs[i].metered <= min(limit, outputs[i].promised) {
+        some(limit) if limit > 0 => share.excused == max(outputs[i].promised - limit, 0)
+        some(_) => if outputs[i].metered <= min(outputs[i].promised, 0) {
           share.error == 0 and share.penalty == 0
         } else {
-          share.error == outputs[i].metered - min(limit, outputs[i].promised)
+          share.error == outputs[i].metered - min(outputs[i].promised, 0)
         }
       }
     }

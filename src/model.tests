@@ -24,7 +24,9 @@ fn Row.limit_wh(self) -> Int? { wh(Int(try @limit) % 6) }
 
 fn Row.excused(self) -> Int {
   limit = @limit_wh() else return 0
-  max(wh(@promised) - if wh(@metered) > limit { limit } else { wh(@metered) }, 0)
+  above_limit = max(wh(@promised) - limit, 0)
+  shortage = wh(@promised) - wh(@metered)
+  if limit == 0 { max(above_limit, shortage) } else { above_limit }
 }
 
 fn Row.error(self) -> Int { wh(@metered) - wh(@promised) + @excused() }

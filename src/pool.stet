@@ -103,6 +103,11 @@ fn Site.limit_in(self, period: Period) -> Limit? {
     if order.from <= period < order.until { result is some(limit) and limit <= order.limit }
   }
 
+  // A limit that nobody ordered would excuse output that no order took.
+  claim if result is some(limit) {
+    @shutdowns.any(order => order.from <= period < order.until and order.limit == limit)
+  }
+
   in_force = @shutdowns.filter(order => order.from <= period < order.until)
   in_force.min_by(order => order.limit)?.limit
 }
