@@ -61,11 +61,12 @@ fn is_within_range(outputs: [Output], prices: Prices) -> Bool {
   energy <= max_value.units / highest_price
 }
 
-// The output that a site is judged against. A meter can't tell what an order took from what a cloud
-// took, so a site under an order is never short. What it sends beyond the limit is a surplus.
+// The output that a site is judged against. An order lowers its promise to the limit, and no
+// further, except that a site under a full stop is never short, even if it draws energy.
 fn Output.target(self) -> Kwh {
   limit = @limit else return @promised
-  min(@promised, min(@metered, limit))
+  lowered = min(@promised, limit)
+  if limit == 0 { min(lowered, @metered) } else { lowered }
 }
 
 fn Output.error(self) -> Kwh { @metered - @target() }
@@ -81,6 +82,7 @@ fn Output.error_by_battery(self) -> Kwh {
 // Compares a site that kept within an order with the same site under none, sending `available`.
 pub proof fn obeying_never_adds_to_an_error(obeyed: Output, limit: Limit, available: Kwh) {
   require obeyed.limit == limit and obeyed.metered <= min(limit, available)
+
   spec without_order = Output { ..obeyed, metered: available, limit: none }.error()
 
   // If it sent all that it could, its error is no larger, and isn't in the other direction.

@@ -43,9 +43,17 @@ test "a site that obeys a shutdown pays nothing, and nobody pays in its place" {
   expect settled.shares[0].excused == 5
 }
 
-test "a site that stays under its limit is never short" {
+test "a site under a partial order is short of its promise or its limit, whichever is lower" {
   output = Output { promised: 5, metered: each(-0.01, 0, 2.9, 3), limit: each(3, 8) }
-  expect settle([output, site(5, each(0, 9))], prices).shares[0].role == :on_target
+  share = settle([output, site(5, each(0, 9))], prices).shares[0]
+  expect (share.excused, share.error)
+    == if output.limit == 3 { (2, output.metered - 3) } else { (0, output.metered - 5) }
+}
+
+test "only a limit of 0 is a full stop, under which a site is never short" {
+  drawing = Output { promised: 5, metered: -0.01, limit: 0 }
+  expect settle([drawing, site(5, each(0, 9))], prices).shares[0].role == :on_target
+  expect settle([Output { ..drawing, limit: 0.001 }], prices).miss == -0.011
 }
 
 test "what a site sends in spite of an order is a surplus" {

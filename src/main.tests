@@ -66,8 +66,8 @@ test "other months' records are left out, even for a site that has gone" with sc
 
 test "a shutdown that spans the month applies within it" with scenarios {
   with_example(() => {
-    append("shutdowns.csv", "aoki-barn,2027-03-01T00:00,2027-06-01T00:00,99")
-    expect run_command(april).stdout.contains("15.500")
+    append("shutdowns.csv", "aoki-barn,2027-03-01T00:00,2027-06-01T00:00,19")
+    expect run_command(april).stdout.contains("Aoki               2                1        3.000")
   })
 }
 

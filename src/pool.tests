@@ -44,7 +44,7 @@ test "a shutdown includes its start but not its end, and the strictest order app
   for period in periods { pool.add_output("a", period, 5, 0) }
   expect periods.map(period => (try pool.breakdown(period)).outputs[0].limit)
     == [none, 2, 0, 2, none]
-  expect pool.statement(april).owners[0].excused == 15
+  expect pool.statement(april).owners[0].excused == 3 + 5 + 3
 }
 
 test "a spare yen goes to the same owner, whoever was added first" {
