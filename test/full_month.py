@@ -25,8 +25,13 @@ def start_of(period):
     return f"2027-05-{period // 48 + 1:02}T{period % 48 // 2:02}:{period % 2 * 30:02}"
 
 
-def is_shut_down(site, period):
-    return site % 7 == 0 and 20 <= period % 48 < 28
+def midday_limit(site):
+    """In Wh. Some are full stops, and the partial orders fall on both sides of the promises."""
+    return {0: 0, 1: 1000}.get(site % 7)
+
+
+def limit_in(site, period):
+    return midday_limit(site) if 20 <= period % 48 < 28 else None
 
 
 with create("contracts.csv", "owner,fee_percent,battery_percent,penalty_cap") as contracts:
@@ -34,9 +39,12 @@ with create("contracts.csv", "owner,fee_percent,battery_percent,penalty_cap") as
 with create("sites.csv", "site,owner") as sites:
     sites.writelines(f"site-{site},owner-{site % OWNERS}\n" for site in range(SITES))
 with create("shutdowns.csv", "site,from,until,limit_kwh") as shutdowns:
-    for site in range(0, SITES, 7):
+    for site in range(SITES):
+        if (limit := midday_limit(site)) is None:
+            continue
         for midnight in range(0, 31 * 48, 48):
-            print(f"site-{site},{start_of(midnight + 20)},{start_of(midnight + 28)},0", file=shutdowns)
+            start, end = start_of(midnight + 20), start_of(midnight + 28)
+            print(f"site-{site},{start},{end},{limit / 1000}", file=shutdowns)
 
 # Energy is in Wh and prices are in sen, so these totals are in 100,000ths of a yen.
 sales = penalty = 0
@@ -54,10 +62,14 @@ with (
             promised = 500 + site % 2500
             battery = rng.randint(-300, 300) if site % 5 == 0 else 0
             metered = int(promised * weather * rng.uniform(0.7, 1.3)) + battery
-            if is_shut_down(site, period):
+            limit = limit_in(site, period)
+            if limit is None:
+                miss += metered - promised
+            elif limit == 0:
                 metered = battery = 0
             else:
-                miss += metered - promised
+                metered = min(metered, limit)
+                miss += metered - min(promised, limit)
             sales += metered * price
             promises.write(f"site-{site},{start},{promised / 1000}\n")
             readings.write(f"site-{site},{start},{metered / 1000},{battery / 1000}\n")
