@@ -3,8 +3,7 @@
 A library, with a small command, that divides a solar pool's earnings and forecast penalties among
 its rooftops. Each half hour, surpluses offset shortages, the sites that erred in the costly
 direction share the grid's penalty, and batteries are credited with the penalty that they saved.
-Each month is closed in whole yen, under the owners' contracts. NOTES.md has the detailed rules, and
-the questions that SPEC.md leaves open.
+Each month is closed in whole yen, under the owners' contracts. NOTES.md has the detailed rules.
 
 ## The command
 
