@@ -9,11 +9,14 @@ None.
 1. The owners' payments and the aggregator's share add up to the net settlement, to the yen.
 2. A site whose error reduced the pool's miss pays no penalty for that half hour. Direction
    decides: a site that overshoots, and turns a shortage into a surplus, pays for that surplus.
-3. Output lost by obeying a shutdown order never counts against its owner.
+3. Output lost by obeying a shutdown order never counts against its owner. A site that sends all it
+   can within an order never has a larger error than without the order, nor one in the other
+   direction.
 4. Those who caused a miss pay the grid's penalty and no more, in proportion to their errors.
 5. No owner pays more in penalties in a month than their cap. The aggregator absorbs the rest, and
    it never falls on another owner.
 6. Only a battery that helped is rewarded, and never with more than the penalty that it saved.
+7. A partial order excuses only the part of the promise above its limit.
 
 ## Other rules
 
@@ -21,12 +24,13 @@ None.
   shortage and another for a surplus. It rounds the month's sales and penalty each down to the yen.
 - The aggregator funds battery rewards out of its share. Each contract gives the owner a percentage
   of the penalty that their batteries saved, even on a miss by another of that owner's sites.
-- A meter can't tell what an order took from what a cloud took, so a site under a shutdown order is
-  never short. What it sends beyond the order's limit, or beyond its promise, is a surplus.
+- The grid waives just what's excused, so the pool's promise is lowered along with the site's.
+- What a site sends beyond an order's limit, or beyond its promise, is a surplus.
+- Under a full stop, energy that a site draws is excused too, so the excuse can exceed its promise.
 - All metered energy is paid for, even if it broke an order. Output that an order took away isn't.
-- A battery counts only as far as it moved its site away from the site's promise, and not at all if
-  the site broke an order. The batteries' saving is the penalty without those moves, less the real
-  one, and those that worked against the miss share it by their kWh.
+- A battery counts only as far as it moved its site away from the site's promise, less what was
+  excused, and not at all if the site broke an order. The batteries' saving is the penalty without
+  those moves, less the real one, and those that worked against the miss share it by their kWh.
 - A battery that overshoots can both earn a reward and pay for the miss that it made.
 - A half hour is refused if its energy, at its highest price, is worth over ten billion yen, since
   a month of those could overflow. Promises and readings both count, at no less than ¥0.01 a kWh.

@@ -5,6 +5,16 @@ its rooftops. Each half hour, surpluses offset shortages, the sites that erred i
 direction share the grid's penalty, and batteries are credited with the penalty that they saved.
 Each month is closed in whole yen, under the owners' contracts. NOTES.md has the detailed rules.
 
+## Shutdown orders
+
+An order lowers a site's promise to its limit, and no further. That difference is what's excused, so
+a limit at or above the promise excuses nothing. The site's error is what it sent, less the lowered
+promise, and it's charged, counted and credited for its battery like any other site. Under a full
+stop, which has a limit of 0, a site is never short, even if it draws energy.
+
+A meter can't say why output was lost, so a site that cuts deeper than a partial order asks is short
+by the difference. If a site can only obey an order by switching off, record it as a full stop.
+
 ## The command
 
 Build it with `stet build`, and try it on the example:
@@ -95,8 +105,11 @@ Proved of each half hour that's settled, given its sites' promises, readings and
   proportion to the errors in its direction, to within ¥0.00001, and none is more than the grid
   would have charged that site alone.
 - A site whose error went against the pool's miss, or that made none, pays no penalty.
-- A site that kept within a shutdown order and its promise pays no penalty, and adds nothing to the
-  miss. Obeying an order never makes a site's error larger.
+- A partial order excuses just the part of the promise above its limit, and without an order nothing
+  is excused. A site's error is what it sent, less the rest of its promise.
+- A site that kept within a full stop and its promise pays no penalty, and adds nothing to the miss.
+- A site that sends all it can within an order never has a larger error than without the order, nor
+  one in the other direction.
 - The batteries' credits add up to the penalty that they saved, and go only to those that worked
   against the miss and broke no order.
 
