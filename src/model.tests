@@ -1,40 +1,104 @@
-// Compares whole statements with a plain model, which is written from SPEC.md and NOTES.md and
-// calls none of the library's rules. It counts in Wh, in sen per kWh, and in 100,000ths of a yen.
+// Compares statements and breakdowns with a plain model, which is written from SPEC.md and NOTES.md
+// and calls none of the library's rules. It counts in Wh, sen per kWh, and 100,000ths of a yen.
 import time
 import ./contract { Contract, Earnings }
-import ./half_hour { Prices }
+import ./half_hour { Output, Prices, Role, Share }
+import ./ledger { AggregatorStatement, OwnerStatement, Statement }
 import ./period { Period }
-import ./pool { Pool, Reading, Shutdown }
-import ./units { Kwh, Yen, YenPerKwh }
+import ./pool { Pool, Problem, Reading, Shutdown }
+import ./units { ExactYen, Kwh, Yen, YenPerKwh }
+
+const owner_count = 3
+const site_count = 5
+
+type OwnerNumber = Int where 0 <= it < owner_count
+type SiteNumber = Int where 0 <= it < site_count
 
 // Energy comes in a few sizes, so that ties and errors that cancel are common.
 type Steps = Int where -3 <= it <= 9
 type Rate = Int where 0 <= it <= 9000
 type BasisPoints = Int where 0 <= it <= 10_000
+type Length = Int where 1 <= it <= 6
 
+// `limit` is an order for just this half hour.
 data Row { promised: Steps, metered: Steps, battery: Steps, limit: u8? }
-data Slot { price: i16, shortage: Rate, surplus: Rate, rows: [Row; 5] }
-data Terms { fee: BasisPoints, reward: BasisPoints, cap: u8? }
 
-const owner_of_site = [0, 1, 0, 2, 1]
+// The sites in `absent` have neither a promise nor a reading, though they may be under an order.
+data Slot {
+  price: i16,
+  shortage: Rate,
+  surplus: Rate,
+  rows: [Row; site_count],
+  absent: List<SiteNumber>,
+}
+
+data Terms { fee: BasisPoints, reward: BasisPoints, cap: u8? }
+data Order { site: SiteNumber, from: u8, length: Length, limit: u8 }
+
+// Where the slots fall. The last two leave some of them outside May.
+type Start = first_of_may | end_of_april | end_of_may
+
+data World {
+  terms: [Terms; owner_count],
+  owner_of_site: [OwnerNumber; site_count],
+  start: Start,
+  slots: List<Slot>,
+  orders: List<Order>,
+}
 
 fn wh(steps: Int) -> Int { steps * 337 }
 
-fn Row.limit_wh(self) -> Int? { wh(Int(try @limit) % 6) }
+fn limit_wh(limit: u8) -> Int { wh(Int(limit) % 6) }
 
-fn Row.excused(self) -> Int {
-  limit = @limit_wh() else return 0
-  above_limit = max(wh(@promised) - limit, 0)
-  shortage = wh(@promised) - wh(@metered)
+// An order's first slot. It may start before all of them.
+fn World.first_slot(self, order: Order) -> Int { Int(order.from) % (@slots.size + 2) - 2 }
+
+// A site that took part in a half hour, in Wh.
+data Part { site: SiteNumber, promised: Int, metered: Int, battery: Int, limit: Int? }
+
+fn World.parts(self, n: Int) -> List<Part> {
+  var parts = List<Part>()
+  for site, row in @slots[n].rows {
+    if @slots[n].absent.has(site) { continue }
+    var limits = List<Int>()
+    if row.limit is some(limit) { limits.push(limit_wh(limit)) }
+    for order in @orders {
+      if order.site == site and 0 <= n - @first_slot(order) < order.length {
+        limits.push(limit_wh(order.limit))
+      }
+    }
+
+    parts.push(Part {
+      site,
+      promised: wh(row.promised),
+      metered: wh(row.metered),
+      battery: wh(row.battery),
+      limit: limits.min(),
+    })
+  }
+
+  parts
+}
+
+fn Part.excused(self) -> Int {
+  limit = @limit else return 0
+  above_limit = max(@promised - limit, 0)
+  shortage = @promised - @metered
   if limit == 0 { max(above_limit, shortage) } else { above_limit }
 }
 
-fn Row.error(self) -> Int { wh(@metered) - wh(@promised) + @excused() }
+fn Part.error(self) -> Int { @metered - @promised + @excused() }
 
-fn Row.by_battery(self) -> Int {
-  if @limit_wh() is some(limit) and wh(@metered) > limit { return 0 }
+fn Part.by_battery(self) -> Int {
+  if @limit is some(limit) and @metered > limit { return 0 }
   if @battery * @error() <= 0 { return 0 }
-  @battery.sign() * min(wh(@battery).abs(), @error().abs())
+  @battery.sign() * min(@battery.abs(), @error().abs())
+}
+
+fn Part.role(self, miss: Int) -> Role {
+  if @error() * miss > 0 { return :caused }
+  if @error() * miss < 0 { return :softened }
+  if @error() == 0 { :on_target } else { :offset }
 }
 
 fn Slot.charge(self, miss: Int) -> Int {
@@ -64,47 +128,123 @@ fn pro_rata(total: Int, energies: [Int], direction: Int) -> List<Int> {
   apportion(weights.map(weight => total * weight), weights.sum())
 }
 
-fn model(terms: [Terms], slots: [Slot]) -> List<Earnings> {
-  var sales = [0, 0, 0], penalties = [0, 0, 0], savings = [0, 0, 0]
-  for slot in slots {
-    errors = slot.rows.map(row => row.error())
-    moves = slot.rows.map(row => row.by_battery())
-    miss = errors.sum()
-    unaided = miss - moves.sum()
-    charged = pro_rata(slot.charge(miss), errors, miss)
-    saved = pro_rata(max(slot.charge(unaided) - slot.charge(miss), 0), moves, -unaided)
-    for site, owner in owner_of_site {
-      sales[owner] += wh(slot.rows[site].metered) * slot.price
-      penalties[owner] += charged[site]
-      savings[owner] += saved[site]
-    }
-  }
+data Outcome {
+  miss: Int,
+  unaided_miss: Int,
+  sales: Int,
+  penalty: Int,
+  saved: Int,
+  shares: List<Share>,
+}
 
-  List.filled_by(3, owner => {
-    sold = apportion(sales, 100_000)[owner]
-    penalty = apportion(penalties, 100_000)[owner]
-    fee = if sold > 0 { sold * terms[owner].fee / 10_000 } else { 0 }
-    reward = savings[owner] * terms[owner].reward / 1_000_000_000
-    absorbed = if terms[owner].cap is some(cap) { max(penalty - cap, 0) } else { 0 }
-    Earnings {
-      sales: Yen(sold),
-      fee: Yen(fee),
-      battery_reward: Yen(reward),
-      penalty: Yen(penalty),
-      absorbed: Yen(absorbed),
-      payment: Yen(sold - fee + reward - penalty + absorbed),
-    }
+fn Slot.outcome(self, parts: [Part]) -> Outcome {
+  errors = parts.map(part => part.error())
+  moves = parts.map(part => part.by_battery())
+  miss = errors.sum()
+  unaided_miss = miss - moves.sum()
+  penalty = @charge(miss)
+  saved = max(@charge(unaided_miss) - penalty, 0)
+  penalties = pro_rata(penalty, errors, miss)
+  savings = pro_rata(saved, moves, -unaided_miss)
+  shares = List.filled_by(parts.size, i => Share {
+    error: Kwh.units(errors[i]),
+    excused: Kwh.units(parts[i].excused()),
+    by_battery: Kwh.units(moves[i]),
+    role: parts[i].role(miss),
+    sales: ExactYen.units(parts[i].metered * @price),
+    penalty: ExactYen.units(penalties[i]),
+    saved: ExactYen.units(savings[i]),
   })
+
+  sales = parts.sum(part => part.metered) * @price
+  Outcome { miss, unaided_miss, sales, penalty, saved, shares }
+}
+
+fn Terms.earnings(self, sold: Int, penalty: Int, saved: Int) -> Earnings {
+  fee = if sold > 0 { sold * @fee / 10_000 } else { 0 }
+  reward = saved * @reward / 1_000_000_000
+  absorbed = if @cap is some(cap) { max(penalty - cap, 0) } else { 0 }
+  Earnings {
+    sales: Yen(sold),
+    fee: Yen(fee),
+    battery_reward: Yen(reward),
+    penalty: Yen(penalty),
+    absorbed: Yen(absorbed),
+    payment: Yen(sold - fee + reward - penalty + absorbed),
+  }
 }
 
 const may = time.YearMonth { year: 2027, month: 5 }
 
-fn nth_period(n: Int) -> Period { Period(may.first_day().with_day(1 + n / 48), n % 48) }
+// Counts half hours from the start of May.
+fn World.offset(self, n: Int) -> Int {
+  n + match @start {
+    :first_of_may => 0
+    :end_of_april => -2
+    :end_of_may => 31 * 48 - 3
+  }
+}
 
-// Adds the owners and sites in the reverse of the model's order.
-fn pool_of(terms: [Terms], slots: [Slot]) -> Pool {
+fn World.is_in_may(self, n: Int) -> Bool { 0 <= @offset(n) < 31 * 48 }
+
+fn World.period(self, n: Int) -> Period {
+  Period { number: Period(may.first_day(), 0).number + @offset(n) }
+}
+
+fn World.statement(self) -> Statement {
+  var owned = List.filled(owner_count, List<Share>()), outcomes = List<Outcome>()
+  for n, slot in @slots {
+    parts = @parts(n)
+    if parts.is_empty() or not @is_in_may(n) { continue }
+    outcome = slot.outcome(parts)
+    for i, part in parts { owned[@owner_of_site[part.site]].push(outcome.shares[i]) }
+    outcomes.push(outcome)
+  }
+
+  sold = apportion(owned.map(shares => shares.sum(share => share.sales.units)), 100_000)
+  charged = apportion(owned.map(shares => shares.sum(share => share.penalty.units)), 100_000)
+  owners = List.filled_by(owner_count, owner => OwnerStatement {
+    owner: "owner {owner}",
+    earnings: @terms[owner].earnings(
+      sold[owner],
+      charged[owner],
+      owned[owner].sum(share => share.saved.units),
+    ),
+    excused: owned[owner].sum(share => share.excused),
+    misses_caused: owned[owner].count(share => share.role is :caused),
+    misses_softened: owned[owner].count(share => share.role is :softened),
+  })
+
+  sales = Yen(outcomes.sum(outcome => outcome.sales).floor_div(100_000))
+  penalty = Yen(outcomes.sum(outcome => outcome.penalty) / 100_000)
+  Statement {
+    half_hours: outcomes.size,
+    sales,
+    penalty,
+    net_settlement: sales - penalty,
+    owners,
+    aggregator: AggregatorStatement {
+      fees: owners.sum(line => line.earnings.fee),
+      battery_rewards: owners.sum(line => line.earnings.battery_reward),
+      absorbed: owners.sum(line => line.earnings.absorbed),
+      share: sales - penalty - owners.sum(line => line.earnings.payment),
+    },
+  }
+}
+
+fn World.shutdown(self, first_slot: Int, length: Int, limit: u8) -> Shutdown {
+  Shutdown {
+    from: @period(first_slot),
+    until: @period(first_slot + length),
+    limit: Kwh.units(limit_wh(limit)),
+  }
+}
+
+// Adds the owners and sites in the reverse of the model's order. It leaves out each record that
+// `lost` reports as missing.
+fn World.pool(self, lost: [Problem] = []) -> Pool {
   var pool = Pool.new()
-  for owner, own in reverse terms {
+  for owner, own in reverse @terms {
     pool.add_contract(Contract {
       owner: "owner {owner}",
       fee_percent: contract.Hundredths.units(own.fee),
@@ -113,28 +253,33 @@ fn pool_of(terms: [Terms], slots: [Slot]) -> Pool {
     })
   }
 
-  for site, owner in reverse owner_of_site { pool.add_site("site {site}", "owner {owner}") }
-  for n, slot in slots {
-    start = nth_period(n)
-    pool.add_prices(start, Prices {
-      energy: YenPerKwh.units(slot.price),
-      shortage: YenPerKwh.units(slot.shortage),
-      surplus: YenPerKwh.units(slot.surplus),
-    })
+  for site, owner in reverse @owner_of_site { pool.add_site("site {site}", "owner {owner}") }
+  for order in @orders {
+    pool.add_shutdown("site {order.site}", @shutdown(@first_slot(order), order.length, order.limit))
+  }
+
+  for n, slot in @slots {
+    start = @period(n)
+    if not lost.has(:missing_prices(start)) {
+      pool.add_prices(start, Prices {
+        energy: YenPerKwh.units(slot.price),
+        shortage: YenPerKwh.units(slot.shortage),
+        surplus: YenPerKwh.units(slot.surplus),
+      })
+    }
 
     for site, row in slot.rows {
       name = "site {site}"
-      pool.add_promise(name, start, Kwh.units(wh(row.promised)))
-      pool.add_reading(name, start, Reading {
-        metered: Kwh.units(wh(row.metered)),
-        battery: Kwh.units(wh(row.battery)),
-      })
+      if row.limit is some(limit) { pool.add_shutdown(name, @shutdown(n, 1, limit)) }
+      if slot.absent.has(site) { continue }
+      if not lost.has(:missing_promise(name, start)) {
+        pool.add_promise(name, start, Kwh.units(wh(row.promised)))
+      }
 
-      if row.limit_wh() is some(limit) {
-        pool.add_shutdown(name, Shutdown {
-          from: start,
-          until: nth_period(n + 1),
-          limit: Kwh.units(limit),
+      if not lost.has(:missing_reading(name, start)) {
+        pool.add_reading(name, start, Reading {
+          metered: Kwh.units(wh(row.metered)),
+          battery: Kwh.units(wh(row.battery)),
         })
       }
     }
@@ -143,31 +288,69 @@ fn pool_of(terms: [Terms], slots: [Slot]) -> Pool {
   pool
 }
 
-test "a statement matches the model" (terms: [Terms; 3], slots: List<Slot>) {
-  statement = pool_of(terms, slots).statement(may)
-  expected = model(terms, slots)
-  expect statement.owners.map(owner => owner.earnings) == expected
-  expect statement.half_hours == slots.size
+test "a statement matches the model" (world: World) {
+  expect world.pool().statement(may) == world.statement()
+}
 
-  sales = slots.sum(slot => slot.rows.sum(row => wh(row.metered)) * slot.price)
-  penalty = slots.sum(slot => slot.charge(slot.rows.sum(row => row.error())))
-  net = Yen(sales.floor_div(100_000) - penalty / 100_000)
-  expect statement.net_settlement == net
-  expect statement.aggregator.share == net - expected.sum(earnings => earnings.payment)
+fn Part.output(self) -> Output {
+  Output {
+    promised: Kwh.units(@promised),
+    metered: Kwh.units(@metered),
+    battery: Kwh.units(@battery),
+    limit: if @limit is some(limit) { Kwh.units(limit) } else { none },
+  }
+}
 
-  for owner, line in statement.owners {
-    var excused = 0, caused = 0, softened = 0
-    for slot in slots {
-      miss = slot.rows.sum(row => row.error())
-      for site, row in slot.rows {
-        if owner_of_site[site] != owner { continue }
-        excused += row.excused()
-        if row.error() * miss > 0 { caused += 1 }
-        if row.error() * miss < 0 { softened += 1 }
-      }
+test "each breakdown matches the model" (world: World) {
+  pool = world.pool()
+  for n, slot in world.slots {
+    parts = world.parts(n)
+    found = pool.breakdown(world.period(n))
+    expect (found is none) == parts.is_empty()
+    breakdown = found else continue
+    expect breakdown.sites == parts.map(part => "site {part.site}")
+    expect breakdown.outputs == parts.map(part => part.output())
+
+    settled = breakdown.half_hour
+    expect slot.outcome(parts) == Outcome {
+      miss: settled.miss.units,
+      unaided_miss: settled.unaided_miss.units,
+      sales: settled.sales.units,
+      penalty: settled.penalty.units,
+      saved: settled.saved.units,
+      shares: settled.shares,
     }
+  }
+}
 
-    expect (line.excused.units, line.misses_caused, line.misses_softened)
-      == (excused, caused, softened)
+type Loss = prices | promise(SiteNumber) | reading(SiteNumber)
+
+test "a lost record stops just what needs it, and is named" (world: World, at: u8, loss: Loss) {
+  if world.slots.is_empty() { return }
+  n = Int(at) % world.slots.size
+  start = world.period(n)
+  (lost, is_needed) = match loss {
+    :prices => (Problem.missing_prices(start), not world.parts(n).is_empty())
+    :promise(site) =>
+      (Problem.missing_promise("site {site}", start), not world.slots[n].absent.has(site))
+    :reading(site) =>
+      (Problem.missing_reading("site {site}", start), not world.slots[n].absent.has(site))
+  }
+
+  pool = world.pool([lost])
+  whole = world.pool()
+  if is_needed and world.is_in_may(n) {
+    expect pool.statement(may) fails problem and problem == lost
+  } else {
+    expect pool.statement(may) == world.statement()
+  }
+
+  for other in 0..world.slots.size {
+    period = world.period(other)
+    if is_needed and other == n {
+      expect pool.breakdown(period) fails problem and problem == lost
+    } else {
+      expect pool.breakdown(period) == whole.breakdown(period)
+    }
   }
 }
