@@ -45,6 +45,23 @@ pub type HalfHour {
   claim @shares.sum(share => share.penalty) == @penalty
   claim @shares.sum(share => share.saved) == @saved
   claim every share in @shares { share.penalty >= 0 and share.saved >= 0 }
+  // A site whose error reduced the miss pays nothing, and nor does one that made no error.
+  claim every share in @shares {
+    if share.penalty != 0 { is_same_direction(share.error.units, @miss.units) }
+  }
+  // A site's role agrees with its error, so only one that's shown as a cause pays.
+  claim every share in @shares {
+    has_true_role(share, @miss) and (share.penalty == 0 or share.role is :caused)
+  }
+
+spec fn has_true_role(share: Share, miss: Kwh) -> Bool {
+  match share.role {
+    :on_target => share.error == 0
+    :offset => share.error != 0 and miss == 0
+    :caused => is_same_direction(share.error.units, miss.units)
+    :softened => is_same_direction(-share.error.units, miss.units)
+  }
+}
 
 pub data TooLarge {}
 
@@ -122,6 +139,8 @@ spec fn costly_part(error: Int, miss: Int) -> Int {
   max(if miss < 0 { -error } else { error }, 0)
 }
 
+spec fn helpful_part(move: Int, miss: Int) -> Int { costly_part(-move, miss) }
+
 // Divides the penalty for `miss` among the errors in its direction.
 fn divide_penalty(errors: [Kwh], miss: Kwh, prices: Prices) -> List<ExactYen> {
   proved require miss == errors.sum()
@@ -146,7 +165,7 @@ fn divide_penalty(errors: [Kwh], miss: Kwh, prices: Prices) -> List<ExactYen> {
   spec rate = if miss < 0 { prices.shortage.units } else { prices.surplus.units }
   prove miss.abs().units <= weights.sum()
   prove every i, penalty in penalties { penalty.units <= weights[i] * rate } by {
-    at_most_the_full_rate(penalty.units, miss.abs().units, rate, weights[i], weights.sum())
+    at_most_the_full_rate(penalty.units, miss.abs().units * rate, rate, weights[i], weights.sum())
   }
 
   penalties
@@ -164,6 +183,17 @@ fn divide_saving(by_battery: [Kwh], unaided_miss: Kwh, prices: Prices) -> List<E
     saving == 0 or (saving > 0 and is_same_direction(-by_battery[i].units, unaided_miss.units))
   }
 
+  claim every i, saving in result { saving.units <= grid_charge(-by_battery[i].units, prices) }
+  claim every i, saving in result {
+    result.sum() == 0
+      or is_proportional(
+        saving.units,
+        result.sum().units,
+        helpful_part(by_battery[i].units, unaided_miss.units),
+        by_battery.sum(energy => helpful_part(energy.units, unaided_miss.units)),
+      )
+  }
+
   miss = unaided_miss + by_battery.sum()
   saved = max(prices.penalty_for(unaided_miss) - prices.penalty_for(miss), 0)
   weights = by_battery.map(energy => part_toward(-energy, unaided_miss))
@@ -171,12 +201,21 @@ fn divide_saving(by_battery: [Kwh], unaided_miss: Kwh, prices: Prices) -> List<E
     is_same_direction(-by_battery.sum().units, unaided_miss.units)
   }
 
-  divide(saved, weights)
+  savings = divide(saved, weights)
+  spec rate = if unaided_miss < 0 { prices.shortage.units } else { prices.surplus.units }
+  prove helpful_part(by_battery.sum().units, unaided_miss.units) <= weights.sum()
+  prove saved.units <= helpful_part(by_battery.sum().units, unaided_miss.units) * rate
+  prove saved.units <= weights.sum() * rate
+  prove every i, saving in savings { saving.units <= weights[i] * rate } by {
+    at_most_the_full_rate(saving.units, saved.units, rate, weights[i], weights.sum())
+  }
+
+  savings
 }
 
-proof fn at_most_the_full_rate(share: Int, miss: Int, rate: Int, weight: Int, whole: Int) {
-  require 0 <= miss <= whole, rate >= 0, weight >= 0
-  claim if is_proportional(share, miss * rate, weight, whole) { share <= weight * rate }
+proof fn at_most_the_full_rate(share: Int, total: Int, rate: Int, weight: Int, whole: Int) {
+  require 0 <= total <= whole * rate, whole >= 0, rate >= 0, weight >= 0
+  claim if is_proportional(share, total, weight, whole) { share <= weight * rate }
 }
 
 // Returns a share for each of `outputs`, in the same order.
@@ -214,14 +253,7 @@ pub fn settle(outputs: [Output], prices: Prices) -> HalfHour {
     result.penalty.units == grid_charge(result.miss.units, prices)
   }
 
-  // A site whose error reduced the miss pays nothing, and nor does one that made no error.
-  claim if succeeds {
-    every share in result.shares {
-      if share.penalty != 0 { is_same_direction(share.error.units, result.miss.units) }
-    }
-  }
-
-  // The others pay in proportion to their errors.
+  // The sites that caused the miss pay in proportion to their errors.
   claim if succeeds and result.penalty > 0 {
     every share in result.shares {
       is_proportional(
@@ -266,6 +298,36 @@ pub fn settle(outputs: [Output], prices: Prices) -> HalfHour {
     }
   }
 
+  // A battery that broke no order, and moved its site the way that it erred, counts in full, or
+  // else for the whole error.
+  claim if succeeds {
+    every i, share in result.shares {
+      if is_same_direction(outputs[i].battery.units, share.error.units)
+          and not (outputs[i].limit is some(limit) and outputs[i].metered > limit) {
+        share.by_battery == outputs[i].battery or share.by_battery == share.error
+      }
+    }
+  }
+
+  // Those that worked against the miss share the saving by their kWh.
+  claim if succeeds and result.saved > 0 {
+    every share in result.shares {
+      is_proportional(
+        share.saved.units,
+        result.saved.units,
+        helpful_part(share.by_battery.units, result.unaided_miss.units),
+        result.shares.sum(other => helpful_part(other.by_battery.units, result.unaided_miss.units)),
+      )
+    }
+  }
+
+  // No battery is credited with more than the grid charges for the energy that it made up.
+  claim if succeeds {
+    every share in result.shares {
+      share.saved.units <= grid_charge(-share.by_battery.units, prices)
+    }
+  }
+
   if not is_within_range(outputs, prices) { fail TooLarge {} }
 
   errors = outputs.map(output => output.error())
@@ -293,6 +355,8 @@ pub fn settle(outputs: [Output], prices: Prices) -> HalfHour {
   prove shares.map(share => share.saved) == savings
   prove shares.sum(share => costly_part(share.error.units, miss.units))
     == errors.sum(error => costly_part(error.units, miss.units))
+  prove shares.sum(share => helpful_part(share.by_battery.units, unaided_miss.units))
+    == by_battery.sum(energy => helpful_part(energy.units, unaided_miss.units))
   HalfHour {
     miss,
     unaided_miss,
