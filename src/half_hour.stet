@@ -68,9 +68,22 @@ pub data TooLarge {}
 // Up to this, a whole month of half hours adds up within the 64 bits of an ExactYen.
 const max_value: ExactYen = 10_000_000_000
 
+// Whether a half hour's promises and readings, at its highest price and at no less than 0.01 yen a
+// kWh, are worth over ten billion yen.
+pub spec fn is_too_large(outputs: [Output], prices: Prices) -> Bool {
+  Prices { energy, shortage, surplus } = prices
+  highest = max(max(magnitude(energy.units), 1), max(shortage.units, surplus.units))
+  wh = outputs.sum(output => magnitude(output.promised.units) + magnitude(output.metered.units))
+  wh * highest > 10_000_000_000 * 100_000
+}
+
+spec fn magnitude(n: Int) -> Int { max(n, -n) }
+
 // Whether all the energy in a half hour, at its highest price, is worth at most `max_value`. Every
 // amount that is worked out from them is within that worth.
 fn is_within_range(outputs: [Output], prices: Prices) -> Bool {
+  claim result == not is_too_large(outputs, prices)
+
   energy =
     outputs.sum(output => i128(output.promised.units).abs() + i128(output.metered.units).abs())
   highest_penalty = max(prices.shortage.units, prices.surplus.units)
@@ -220,7 +233,7 @@ proof fn at_most_the_full_rate(share: Int, total: Int, rate: Int, weight: Int, w
 
 // Returns a share for each of `outputs`, in the same order.
 pub fn settle(outputs: [Output], prices: Prices) -> HalfHour {
-  claim fails == not is_within_range(outputs, prices)
+  claim fails == is_too_large(outputs, prices)
   claim if succeeds { result.shares.size == outputs.size }
   claim if succeeds {
     every i, share in result.shares {
