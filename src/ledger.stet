@@ -47,6 +47,10 @@ pub data Statement {
 }
 
 pub fn Ledger.new(contracts: [Contract]) -> Ledger {
+  claim result.half_hours == 0 and result.sales == 0 and result.penalty == 0
+  claim result.accounts.size == contracts.size
+  claim every i, account in result.accounts { account == Account { contract: contracts[i] } }
+
   Ledger { accounts: contracts.map(contract => Account { contract }) }
 }
 
@@ -59,29 +63,40 @@ fn Account.add(edit self, share: Share) {
   if share.role is :softened { @misses_softened += 1 }
 }
 
-spec fn penalty_of(owner: Int, shares: [Share], owners: [Size]) -> Int {
-  last = shares.last() else return 0
-  earlier = penalty_of(owner, shares[..shares.size - 1], owners)
-  if owners.get(shares.size - 1) == owner { earlier + last.penalty.units } else { earlier }
+// Whether this is the account `before`, with `shares` added to it and nothing else changed.
+pub spec fn Account.has_added(self, before: Account, shares: [Share]) -> Bool {
+  @contract == before.contract
+    and @sales.units == before.sales.units + shares.sum(share => share.sales.units)
+    and @penalty.units == before.penalty.units + shares.sum(share => share.penalty.units)
+    and @saved.units == before.saved.units + shares.sum(share => share.saved.units)
+    and @excused.units == before.excused.units + shares.sum(share => share.excused.units)
+    and @misses_caused == before.misses_caused + shares.count(share => share.role is :caused)
+    and @misses_softened == before.misses_softened + shares.count(share => share.role is :softened)
+}
+
+// The shares that have `owner` at the same place in `owners`.
+pub spec fn shares_of(owner: Int, shares: [Share], owners: [Size]) -> [Share] {
+  last = shares.last() else return []
+  earlier = shares_of(owner, shares[..shares.size - 1], owners)
+  if owners.get(shares.size - 1) == owner { earlier + [last] } else { earlier }
 }
 
 // `owners` has the index of the account that each of the half hour's shares belongs to.
 pub fn Ledger.record(edit self, half_hour: HalfHour, owners: [Size]) {
   require owners.size == half_hour.shares.size
   claim @sales == old @sales + half_hour.sales and @penalty == old @penalty + half_hour.penalty
+  claim @half_hours == old @half_hours + 1
 
-  // An owner is charged for their own sites, and nobody else's.
+  // An owner is paid, charged and credited for their own sites, and nobody else's.
   claim @accounts.size == old @accounts.size
   claim every owner, account in @accounts {
-    account.penalty.units
-      == (old @accounts)[owner].penalty.units + penalty_of(owner, half_hour.shares, owners)
+    account.has_added((old @accounts)[owner], shares_of(owner, half_hour.shares, owners))
   }
 
   for i, share in half_hour.shares {
     invariant @accounts.size == old @accounts.size
     invariant every owner, account in @accounts {
-      account.penalty.units
-        == (old @accounts)[owner].penalty.units + penalty_of(owner, half_hour.shares[..i], owners)
+      account.has_added((old @accounts)[owner], shares_of(owner, half_hour.shares[..i], owners))
     }
 
     invariant @accounts.sum(account => account.sales)
@@ -103,7 +118,7 @@ pub spec fn Statement.is_balanced(self) -> Bool {
 
 // Lists the owners in the order of their accounts.
 pub fn Ledger.statement(self) -> Statement {
-  claim result.is_balanced()
+  claim result.is_balanced() and result.half_hours == @half_hours
   claim is_rounded_down(result.sales.units, @sales.units)
     and is_rounded_down(result.penalty.units, @penalty.units)
     and result.net_settlement == result.sales - result.penalty
@@ -113,6 +128,14 @@ pub fn Ledger.statement(self) -> Statement {
     == result.owners.sum(owner => owner.earnings.fee)
       - result.owners.sum(owner => owner.earnings.battery_reward)
       - result.owners.sum(owner => owner.earnings.absorbed)
+  claim result.aggregator.fees == result.owners.sum(owner => owner.earnings.fee)
+    and result.aggregator.battery_rewards
+      == result.owners.sum(owner => owner.earnings.battery_reward)
+    and result.aggregator.absorbed == result.owners.sum(owner => owner.earnings.absorbed)
+
+  // Between them, the owners are paid the grid's sales and charged its penalty, and no more.
+  claim result.owners.sum(owner => owner.earnings.sales) == result.sales
+    and result.owners.sum(owner => owner.earnings.penalty) == result.penalty
 
   // Neither rounding nor anyone else's cap moves an owner's sales or penalty by as much as a yen.
   claim result.owners.size == @accounts.size
@@ -120,6 +143,13 @@ pub fn Ledger.statement(self) -> Statement {
     is_within_a_yen(owner.earnings.sales.units, @accounts[i].sales.units)
       and is_within_a_yen(owner.earnings.penalty.units, @accounts[i].penalty.units)
       and @accounts[i].contract.is_honored(owner.earnings, @accounts[i].saved)
+  }
+
+  claim every i, owner in result.owners {
+    owner.owner == @accounts[i].contract.owner
+      and owner.excused == @accounts[i].excused
+      and owner.misses_caused == @accounts[i].misses_caused
+      and owner.misses_softened == @accounts[i].misses_softened
   }
 
   owner_sales = round_together(@accounts.map(account => account.sales))
