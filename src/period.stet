@@ -46,6 +46,24 @@ pub fn Period.parse(text: Str) -> Period? {
 }
 
 pub fn periods_in(month: time.YearMonth) -> List<Period> {
-  days = month.first_day().through(month.last_day())
-  days.flat_map(date => List.filled_by(periods_per_day, slot => Period(date, slot)))
+  // It has each of the month's half hours once, in order, and no other.
+  claim every period: Period { result.has(period) == (period.date().year_month() == month) }
+  claim every i, period in result { period.number == result[0].number + i }
+
+  first = Period(month.first_day(), 0).number
+  last = Period(month.last_day(), periods_per_day - 1).number
+  periods = List.filled_by(last - first + 1, i => Period { number: first + i })
+  prove every period: Period {
+    (first <= period.number <= last) == (period.date().year_month() == month)
+  } by {
+    time.date_round_trip_from_day(period.number.floor_div(periods_per_day))
+    time.epoch_day_is_monotonic(period.date(), month.first_day())
+    time.epoch_day_is_monotonic(month.last_day(), period.date())
+  }
+
+  prove every period: Period {
+    if first <= period.number <= last { periods[period.number - first] == period }
+  }
+
+  periods
 }
