@@ -1,9 +1,11 @@
 // The library's front door. Give a Pool its contracts, then its sites, and then its prices,
 // promises, readings and shutdowns in any order. Then ask for a month's statement, or for the
 // breakdown of one half hour. A call that fails leaves the pool as it was.
+part pool_spec
+
 import time
 import ./contract { Contract }
-import ./half_hour { HalfHour, Limit, Output, Prices, TooLarge, settle }
+import ./half_hour { HalfHour, Limit, Output, Prices, Share, TooLarge, is_too_large, settle }
 import ./ledger { Ledger, Statement }
 import ./period { Period, periods_in }
 import ./units { Kwh }
@@ -198,7 +200,7 @@ fn Site.limit_in(self, period: Period) -> Limit? {
 }
 
 // A site, with the index of its owner's account.
-type Member { name: Str, site: read Site, account: Size }
+type Member { name: Text, site: read Site, account: Size }
 
 // Returns none if the site took no part in the period. A gap in just one of its records is refused,
 // since taking it for 0 would charge the owner for someone else's lost data.
@@ -223,17 +225,54 @@ fn Pool.sorted_contracts(self) -> List<Contract> {
 }
 
 fn Pool.members(self) -> List<Member> {
+  claim @has_members(result)
+
   var accounts = Map<Text, Size>()
   for account, contract in @sorted_contracts() { accounts[contract.owner] = account }
 
   var members = List<Member>()
-  for name, site in @sites {
+  for name in @sites.keys().sorted() {
+    site = @sites.get(name) else panic("that's one of its keys")
     account = accounts.get(site.owner) else panic("a site's owner has a contract")
     members.push(Member { name, site, account })
   }
 
-  members.sort_by(member => member.name)
   members
+}
+
+// The members that took part in a half hour, by their places in the list, and what each one sent.
+data Turnout { places: List<Size>, outputs: List<Output> }
+
+fn Pool.turnout(self, members: [Member], period: Period) -> Turnout {
+  proved require @has_members(members)
+  claim fails == @has_gap(period)
+  claim if succeeds {
+    result.outputs == @outputs_in(period)
+      and result.places.size == result.outputs.size
+      and @sites_in(period).size == result.places.size
+  }
+
+  claim if succeeds {
+    every i, place in result.places {
+      place < members.size and members[place].name == @sites_in(period)[i]
+    }
+  }
+
+  var places = List<Size>(), outputs = List<Output>()
+  for place, member in members {
+    spec names = @site_names()[..place].filter(name => @output_of(name, period) is not none)
+
+    invariant outputs == @site_names()[..place].filter_map(name => @output_of(name, period))
+    invariant places.size == outputs.size and places.size == names.size
+    invariant every i, earlier in places { earlier < place and members[earlier].name == names[i] }
+    invariant every earlier in 0..place { not members[earlier].site.has_gap(period) }
+
+    outputs.push(member.output_in(period) else continue)
+    places.push(place)
+  }
+
+  prove every name, site in @sites { not site.has_gap(period) } by { prove @site_names().has(name) }
+  Turnout { places, outputs }
 }
 
 fn Pool.settle(self, period: Period, outputs: [Output]) -> HalfHour {
@@ -248,13 +287,9 @@ pub fn Pool.statement(self, month: time.YearMonth) -> Statement {
   members = @members()
   var ledger = Ledger.new(@sorted_contracts())
   for period in periods_in(month) {
-    var outputs = List<Output>(), accounts = List<Size>()
-    for member in members {
-      outputs.push(member.output_in(period) else continue)
-      accounts.push(member.account)
-    }
-
-    if not outputs.is_empty() { ledger.record(@settle(period, outputs), accounts) }
+    Turnout { places, outputs } = @turnout(members, period)
+    if outputs.is_empty() { continue }
+    ledger.record(@settle(period, outputs), places.map(place => members[place].account))
   }
 
   ledger.statement()
@@ -266,13 +301,20 @@ pub data Breakdown { sites: List<Text>, outputs: List<Output>, half_hour: HalfHo
 
 // Returns none if no site took part.
 pub fn Pool.breakdown(self, period: Period) -> Breakdown? {
-  var sites = List<Text>(), outputs = List<Output>()
-  for member in @members() {
-    outputs.push(member.output_in(period) else continue)
-    sites.push(member.name)
+  claim fails == @is_refused(period)
+  claim if succeeds { (result is none) == (@sites_in(period).size == 0) }
+
+  // It settles the sites' own records, at that half hour's prices.
+  claim if succeeds and result is some(breakdown) {
+    breakdown.sites == @sites_in(period)
+      and breakdown.outputs == @outputs_in(period)
+      and @prices.get(period) is some(prices)
+      and breakdown.half_hour == settle(breakdown.outputs, prices)
   }
 
-  if sites.is_empty() { return none }
+  members = @members()
+  Turnout { places, outputs } = @turnout(members, period)
+  if outputs.is_empty() { return none }
   half_hour = @settle(period, outputs)
-  Breakdown { sites, outputs, half_hour }
+  Breakdown { sites: places.map(place => members[place].name), outputs, half_hour }
 }

@@ -1,0 +1,100 @@
+// What a pool's records say about a half hour, in the terms that its claims use. None of this runs.
+part of pool
+
+// Whether the site has a promise and no reading, or a reading and no promise.
+spec fn Site.has_gap(self, period: Period) -> Bool {
+  @promises.has(period) != @readings.has(period)
+}
+
+// A site's own promise and reading, under the lowest of its own orders.
+spec fn Pool.output_of(self, name: Text, period: Period) -> Output? {
+  site = try @sites.get(name)
+  promised = try site.promises.get(period)
+  Reading { metered, battery } = try site.readings.get(period)
+  Output { promised, metered, battery, limit: site.limit_in(period) }
+}
+
+spec fn Pool.site_names(self) -> [Text] { @sites.keys().sorted() }
+
+// Whether these are the pool's sites, in order of name.
+spec fn Pool.has_members(self, members: [Member]) -> Bool {
+  members.size == @site_names().size and every i, member in members {
+    member.name == @site_names()[i]
+      and @sites.get(member.name) is some(site)
+      and identical(member.site, site)
+  }
+}
+
+// Whether the names are in order, with none repeated.
+spec fn is_rising(names: [Text]) -> Bool {
+  every j in 0..names.size {
+    every i in 0..j { names[i] < names[j] }
+  }
+}
+
+// The sites that took part in a half hour, in order of name.
+spec fn Pool.sites_in(self, period: Period) -> [Text] {
+  @site_names().filter(name => @output_of(name, period) is not none)
+}
+
+spec fn Pool.outputs_in(self, period: Period) -> [Output] {
+  @site_names().filter_map(name => @output_of(name, period))
+}
+
+spec fn Pool.has_gap(self, period: Period) -> Bool {
+  any _, site in @sites { site.has_gap(period) }
+}
+
+// Whether a half hour lacks a record that it needs, or is too large.
+spec fn Pool.is_refused(self, period: Period) -> Bool {
+  if @has_gap(period) { return true }
+  if @outputs_in(period).size == 0 { return false }
+  prices = @prices.get(period) else return true
+  is_too_large(@outputs_in(period), prices)
+}
+
+// What an owner would check of a share, straight from the site's records. It doesn't use
+// `output_of`, so that one slip can't change both.
+spec fn Site.is_fairly_judged(self, period: Period, share: Share) -> Bool {
+  promised = @promises.get(period) else return false
+  Reading { metered, .. } = @readings.get(period) else return false
+  share.error.units == metered.units - promised.units + share.excused.units
+    and (share.excused == 0 or @shutdowns.any(order => order.from <= period < order.until))
+    and every order in @shutdowns {
+      if order.from <= period < order.until {
+        share.excused.units >= promised.units - order.limit.units
+          and if order.limit == 0 and metered <= min(promised, 0) { share.penalty == 0 }
+      }
+    }
+}
+
+// A breakdown has each site that has a reading, and has it once.
+pub proof fn no_site_is_lost_or_repeated(pool: Pool, period: Period, breakdown: Breakdown) {
+  require pool.breakdown(period) returns some(found) and found == breakdown
+  claim every name, site in pool.sites { breakdown.sites.has(name) == site.readings.has(period) }
+  claim is_rising(breakdown.sites)
+
+  prove is_rising(pool.site_names())
+  prove every name, _ in pool.sites { pool.site_names().has(name) }
+  prove every name, _ in pool.sites {
+    breakdown.sites.has(name) == (pool.output_of(name, period) is not none)
+  }
+}
+
+// A site is judged by its own records, and protected by its own orders and no others.
+pub proof fn a_site_is_fairly_judged(pool: Pool, period: Period, breakdown: Breakdown, i: Size) {
+  require pool.breakdown(period) returns some(found) and found == breakdown
+  require i < breakdown.sites.size
+  claim pool.sites.get(breakdown.sites[i]) is some(site)
+    and site.is_fairly_judged(period, breakdown.half_hour.shares[i])
+
+  outputs_match_sites(pool, period, pool.site_names())
+  prove pool.output_of(breakdown.sites[i], period) == breakdown.outputs[i]
+}
+
+proof fn outputs_match_sites(pool: Pool, period: Period, names: [Text]) {
+  spec present = names.filter(name => pool.output_of(name, period) is not none)
+  spec outputs = names.filter_map(name => pool.output_of(name, period))
+  claim present.size == outputs.size
+    and every i, name in present { pool.output_of(name, period) == outputs[i] }
+}
