@@ -28,18 +28,19 @@ spec fn is_percentage(part: Int, percent: Percent, whole: Int) -> Bool {
   part * 10_000 <= whole * percent.units < (part + 1) * 10_000
 }
 
-// Whether these earnings are what the contract gives, if the owner's batteries saved `saved`.
-pub spec fn Contract.is_honored(self, earnings: Earnings, saved: ExactYen) -> Bool {
+// Whether these earnings are what the contract gives, if the owner's batteries saved `saved`, which
+// is in ExactYen's units.
+pub spec fn Contract.is_honored(self, earnings: Earnings, saved: Int) -> Bool {
   Earnings { sales, fee, battery_reward, penalty, absorbed, payment } = earnings
   payment == sales - fee + battery_reward - (penalty - absorbed)
     and absorbed == (if @penalty_cap is some(cap) and penalty > cap { penalty - cap } else { 0 })
     and is_percentage(fee.units, @fee_percent, max(sales.units, 0))
-    and battery_reward.units == saved.units * @battery_percent.units / (10_000 * 100_000)
+    and battery_reward.units == saved * @battery_percent.units / (10_000 * 100_000)
 }
 
 pub fn Contract.earnings(self, sales: Yen, penalty: Yen, saved: ExactYen) -> Earnings {
   require penalty >= 0, saved >= 0
-  claim result.sales == sales and result.penalty == penalty and @is_honored(result, saved)
+  claim result.sales == sales and result.penalty == penalty and @is_honored(result, saved.units)
 
   // An owner never loses more than their cap and their fee, and the fee never exceeds their sales.
   claim if @penalty_cap is some(cap) { result.payment >= sales - result.fee - cap }

@@ -75,7 +75,11 @@ pub spec fn Account.has_added(self, before: Account, shares: [Share]) -> Bool {
 }
 
 // The shares that have `owner` at the same place in `owners`.
-pub spec fn shares_of(owner: Int, shares: [Share], owners: [Size]) -> [Share] {
+pub spec fn shares_of<Owner: Exact + Equal>(
+  owner: Owner,
+  shares: [Share],
+  owners: [Owner],
+) -> [Share] {
   last = shares.last() else return []
   earlier = shares_of(owner, shares[..shares.size - 1], owners)
   if owners.get(shares.size - 1) == owner { earlier + [last] } else { earlier }
@@ -116,6 +120,17 @@ pub spec fn Statement.is_balanced(self) -> Bool {
   @owners.sum(owner => owner.earnings.payment) + @aggregator.share == @net_settlement
 }
 
+// Whether this is the statement for an owner who has `contract`, and whose sites had `shares`.
+pub spec fn OwnerStatement.is_for(self, contract: Contract, shares: [Share]) -> Bool {
+  @owner == contract.owner
+    and is_within_a_yen(@earnings.sales.units, shares.sum(share => share.sales.units))
+    and is_within_a_yen(@earnings.penalty.units, shares.sum(share => share.penalty.units))
+    and contract.is_honored(@earnings, shares.sum(share => share.saved.units))
+    and @excused.units == shares.sum(share => share.excused.units)
+    and @misses_caused == shares.count(share => share.role is :caused)
+    and @misses_softened == shares.count(share => share.role is :softened)
+}
+
 // Lists the owners in the order of their accounts.
 pub fn Ledger.statement(self) -> Statement {
   claim result.is_balanced() and result.half_hours == @half_hours
@@ -142,7 +157,7 @@ pub fn Ledger.statement(self) -> Statement {
   claim every i, owner in result.owners {
     is_within_a_yen(owner.earnings.sales.units, @accounts[i].sales.units)
       and is_within_a_yen(owner.earnings.penalty.units, @accounts[i].penalty.units)
-      and @accounts[i].contract.is_honored(owner.earnings, @accounts[i].saved)
+      and @accounts[i].contract.is_honored(owner.earnings, @accounts[i].saved.units)
   }
 
   claim every i, owner in result.owners {

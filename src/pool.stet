@@ -6,9 +6,9 @@ part pool_spec
 import time
 import ./contract { Contract }
 import ./half_hour { HalfHour, Limit, Output, Prices, Share, TooLarge, is_too_large, settle }
-import ./ledger { Ledger, Statement }
+import ./ledger { Account, Ledger, Statement, shares_of }
 import ./period { Period, periods_in }
-import ./units { Kwh }
+import ./units { Kwh, is_rounded_down }
 
 // What a site sent to the grid, and how much of that came from its battery.
 pub data Reading { metered: Kwh, battery: Kwh = 0 }
@@ -221,14 +221,24 @@ fn Member.output_in(self, period: Period) -> Output? {
 // Owners and sites are settled in order of name, so that the order in which they were added can't
 // decide a tie in the rounding.
 fn Pool.sorted_contracts(self) -> List<Contract> {
-  @contracts.values().sorted_by(contract => contract.owner[..])
+  claim result.size == @owner_names().size
+  claim every i, contract in result {
+    contract.owner == @owner_names()[i] and @contracts.get(contract.owner) == contract
+  }
+
+  @contracts.keys().sorted().map(owner => @contracts[owner])
 }
 
 fn Pool.members(self) -> List<Member> {
   claim @has_members(result)
+  claim every member in result { @owner_names().get(member.account) == member.site.owner }
 
   var accounts = Map<Text, Size>()
-  for account, contract in @sorted_contracts() { accounts[contract.owner] = account }
+  for account, contract in @sorted_contracts() {
+    invariant every owner, earlier in accounts { @owner_names().get(earlier) == owner }
+
+    accounts[contract.owner] = account
+  }
 
   var members = List<Member>()
   for name in @sites.keys().sorted() {
@@ -280,16 +290,83 @@ fn Pool.settle(self, period: Period, outputs: [Output]) -> HalfHour {
   settle(outputs, prices) catch TooLarge {} { fail Problem.too_large(period) }
 }
 
+// Settles a half hour, and adds it to the ledger, unless no site took part.
+fn Pool.record(self, edit ledger: Ledger, members: [Member], period: Period) {
+  proved require @has_members(members) and ledger.accounts.size == @owner_names().size
+  proved require every member in members { @owner_names().get(member.account) == member.site.owner }
+  claim fails == @is_refused(period)
+  claim ledger.accounts.size == old ledger.accounts.size
+  claim if succeeds {
+    ledger.sales.units == old ledger.sales.units + @sales_in(period)
+      and ledger.penalty.units == old ledger.penalty.units + @penalty_in(period)
+      and ledger.half_hours
+        == old ledger.half_hours + if @sites_in(period).size > 0 { 1 } else { 0 }
+  }
+
+  claim if succeeds {
+    every i, account in ledger.accounts {
+      account.has_added((old ledger.accounts)[i], @shares_owned(@owner_names()[i], period))
+    }
+  }
+
+  Turnout { places, outputs } = @turnout(members, period)
+  if outputs.is_empty() { return }
+  half_hour = @settle(period, outputs)
+  accounts = places.map(place => members[place].account)
+  prove @half_hour(period) == half_hour
+  prove is_rising(@owner_names())
+  spec owners = @sites_in(period).map(name => @owner_of(name))
+  prove every j, account in accounts { @owner_names().get(account) == owners[j] }
+  prove every i, owner in @owner_names() {
+    shares_of(i, half_hour.shares, accounts) == @shares_owned(owner, period)
+  } by {
+    same_shares(half_hour.shares, i, accounts, owner, owners)
+  }
+
+  ledger.record(half_hour, accounts)
+}
+
 // Lists every owner who has a contract, in order of name.
 pub fn Pool.statement(self, month: time.YearMonth) -> Statement {
+  spec periods = periods_in(month)
+
+  claim fails == periods.any(period => @is_refused(period))
   claim if succeeds { result.is_balanced() }
 
+  // The totals are those of the month's half hours.
+  claim if succeeds {
+    is_rounded_down(result.sales.units, periods.sum(period => @sales_in(period)))
+      and is_rounded_down(result.penalty.units, periods.sum(period => @penalty_in(period)))
+      and result.net_settlement == result.sales - result.penalty
+      and result.half_hours == periods.count(period => @sites_in(period).size > 0)
+  }
+
+  // Each owner's line comes from their own contract and their own sites, and nobody else's.
+  claim if succeeds { result.owners.map(line => line.owner) == @owner_names() }
+  claim if succeeds {
+    every line in result.owners {
+      @contracts.get(line.owner) is some(contract)
+        and line.is_for(contract, periods.flat_map(period => @shares_owned(line.owner, period)))
+    }
+  }
+
   members = @members()
-  var ledger = Ledger.new(@sorted_contracts())
-  for period in periods_in(month) {
-    Turnout { places, outputs } = @turnout(members, period)
-    if outputs.is_empty() { continue }
-    ledger.record(@settle(period, outputs), places.map(place => members[place].account))
+  contracts = @sorted_contracts()
+  var ledger = Ledger.new(contracts)
+  for done, period in periods_in(month) {
+    invariant every earlier in periods[..done] { not @is_refused(earlier) }
+    invariant ledger.sales.units == periods[..done].sum(earlier => @sales_in(earlier))
+    invariant ledger.penalty.units == periods[..done].sum(earlier => @penalty_in(earlier))
+    invariant ledger.half_hours == periods[..done].count(earlier => @sites_in(earlier).size > 0)
+    invariant ledger.accounts.size == contracts.size
+    invariant every i, account in ledger.accounts {
+      account.has_added(
+        Account { contract: contracts[i] },
+        periods[..done].flat_map(earlier => @shares_owned(@owner_names()[i], earlier)),
+      )
+    }
+
+    @record(edit ledger, members, period)
   }
 
   ledger.statement()

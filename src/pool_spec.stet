@@ -53,6 +53,27 @@ spec fn Pool.is_refused(self, period: Period) -> Bool {
   is_too_large(@outputs_in(period), prices)
 }
 
+// A half hour's settlement, or none if no site took part or it can't be settled.
+spec fn Pool.half_hour(self, period: Period) -> HalfHour? {
+  if @outputs_in(period).size == 0 { return none }
+  prices = try @prices.get(period)
+  if settle(@outputs_in(period), prices) returns settled { settled } else { none }
+}
+
+spec fn Pool.sales_in(self, period: Period) -> Int { @half_hour(period)?.sales.units else 0 }
+
+spec fn Pool.penalty_in(self, period: Period) -> Int { @half_hour(period)?.penalty.units else 0 }
+
+spec fn Pool.owner_names(self) -> [Text] { @contracts.keys().sorted() }
+
+spec fn Pool.owner_of(self, name: Text) -> Text { @sites.get(name)?.owner else "" }
+
+// The shares of one owner's sites in a half hour.
+spec fn Pool.shares_owned(self, owner: Text, period: Period) -> [Share] {
+  settled = @half_hour(period) else return []
+  shares_of(owner, settled.shares, @sites_in(period).map(name => @owner_of(name)))
+}
+
 // What an owner would check of a share, straight from the site's records. It doesn't use
 // `output_of`, so that one slip can't change both.
 spec fn Site.is_fairly_judged(self, period: Period, share: Share) -> Bool {
@@ -97,4 +118,15 @@ proof fn outputs_match_sites(pool: Pool, period: Period, names: [Text]) {
   spec outputs = names.filter_map(name => pool.output_of(name, period))
   claim present.size == outputs.size
     and every i, name in present { pool.output_of(name, period) == outputs[i] }
+}
+
+proof fn same_shares(
+  shares: [Share],
+  account: Size,
+  accounts: [Size],
+  owner: Text,
+  owners: [Text],
+) {
+  require every i in 0..shares.size { (accounts.get(i) == account) == (owners.get(i) == owner) }
+  claim shares_of(account, shares, accounts) == shares_of(owner, shares, owners)
 }
