@@ -120,6 +120,18 @@ pub spec fn Statement.is_balanced(self) -> Bool {
   @owners.sum(owner => owner.earnings.payment) + @aggregator.share == @net_settlement
 }
 
+// Whether each total is the sum of the owners' lines. So between them, the owners are charged the
+// grid's penalty and no more, and the aggregator's share isn't just whatever makes it balance.
+pub spec fn Statement.is_itemized(self) -> Bool {
+  AggregatorStatement { fees, battery_rewards, absorbed, share } = @aggregator
+  @sales == @owners.sum(owner => owner.earnings.sales)
+    and @penalty == @owners.sum(owner => owner.earnings.penalty)
+    and fees == @owners.sum(owner => owner.earnings.fee)
+    and battery_rewards == @owners.sum(owner => owner.earnings.battery_reward)
+    and absorbed == @owners.sum(owner => owner.earnings.absorbed)
+    and share == fees - battery_rewards - absorbed
+}
+
 // Whether this is the statement for an owner who has `contract`, and whose sites had `shares`.
 pub spec fn OwnerStatement.is_for(self, contract: Contract, shares: [Share]) -> Bool {
   @owner == contract.owner
@@ -133,24 +145,10 @@ pub spec fn OwnerStatement.is_for(self, contract: Contract, shares: [Share]) -> 
 
 // Lists the owners in the order of their accounts.
 pub fn Ledger.statement(self) -> Statement {
-  claim result.is_balanced() and result.half_hours == @half_hours
+  claim result.is_balanced() and result.is_itemized() and result.half_hours == @half_hours
   claim is_rounded_down(result.sales.units, @sales.units)
     and is_rounded_down(result.penalty.units, @penalty.units)
     and result.net_settlement == result.sales - result.penalty
-
-  // The aggregator's share is its own sum, and not whatever makes the statement balance.
-  claim result.aggregator.share
-    == result.owners.sum(owner => owner.earnings.fee)
-      - result.owners.sum(owner => owner.earnings.battery_reward)
-      - result.owners.sum(owner => owner.earnings.absorbed)
-  claim result.aggregator.fees == result.owners.sum(owner => owner.earnings.fee)
-    and result.aggregator.battery_rewards
-      == result.owners.sum(owner => owner.earnings.battery_reward)
-    and result.aggregator.absorbed == result.owners.sum(owner => owner.earnings.absorbed)
-
-  // Between them, the owners are paid the grid's sales and charged its penalty, and no more.
-  claim result.owners.sum(owner => owner.earnings.sales) == result.sales
-    and result.owners.sum(owner => owner.earnings.penalty) == result.penalty
 
   // Neither rounding nor anyone else's cap moves an owner's sales or penalty by as much as a yen.
   claim result.owners.size == @accounts.size

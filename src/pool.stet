@@ -1,12 +1,12 @@
 // The library's front door. Give a Pool its contracts, then its sites, and then its prices,
 // promises, readings and shutdowns in any order. Then ask for a month's statement, or for the
 // breakdown of one half hour. A call that fails leaves the pool as it was.
-part pool_spec
+part pool_spec, pool_lemmas
 
 import time
 import ./contract { Contract }
 import ./half_hour { HalfHour, Limit, Output, Prices, Share, TooLarge, is_too_large, settle }
-import ./ledger { Account, Ledger, Statement, shares_of }
+import ./ledger { Account, Ledger, OwnerStatement, Statement, shares_of }
 import ./period { Period, periods_in }
 import ./units { Kwh, is_rounded_down }
 
@@ -331,7 +331,7 @@ pub fn Pool.statement(self, month: time.YearMonth) -> Statement {
   spec periods = periods_in(month)
 
   claim fails == periods.any(period => @is_refused(period))
-  claim if succeeds { result.is_balanced() }
+  claim if succeeds { result.is_balanced() and result.is_itemized() }
 
   // The totals are those of the month's half hours.
   claim if succeeds {
@@ -347,6 +347,15 @@ pub fn Pool.statement(self, month: time.YearMonth) -> Statement {
     every line in result.owners {
       @contracts.get(line.owner) is some(contract)
         and line.is_for(contract, periods.flat_map(period => @shares_owned(line.owner, period)))
+    }
+  }
+
+  // Nobody pays more in penalties than their cap.
+  claim if succeeds {
+    every line in result.owners {
+      if @contracts.get(line.owner)?.penalty_cap is some(cap) {
+        line.earnings.payment >= line.earnings.sales - line.earnings.fee - cap
+      }
     }
   }
 
@@ -388,6 +397,9 @@ pub fn Pool.breakdown(self, period: Period) -> Breakdown? {
       and @prices.get(period) is some(prices)
       and breakdown.half_hour == settle(breakdown.outputs, prices)
   }
+
+  // It's the same half hour that a statement adds up.
+  claim if succeeds { result?.half_hour == @half_hour(period) }
 
   members = @members()
   Turnout { places, outputs } = @turnout(members, period)

@@ -1,4 +1,5 @@
-// What a pool's records say about a half hour, in the terms that its claims use. None of this runs.
+// What a pool's records say about a half hour, in the terms that its claims use, and the harm that
+// they rule out. None of this runs.
 part of pool
 
 // Whether the site has a promise and no reading, or a reading and no promise.
@@ -78,9 +79,13 @@ spec fn Pool.shares_owned(self, owner: Text, period: Period) -> [Share] {
 // `output_of`, so that one slip can't change both.
 spec fn Site.is_fairly_judged(self, period: Period, share: Share) -> Bool {
   promised = @promises.get(period) else return false
-  Reading { metered, .. } = @readings.get(period) else return false
+  Reading { metered, battery } = @readings.get(period) else return false
   share.error.units == metered.units - promised.units + share.excused.units
-    and (share.excused == 0 or @shutdowns.any(order => order.from <= period < order.until))
+    and (share.saved == 0 or battery != 0)
+    and (share.excused == 0 or any order in @shutdowns {
+      order.from <= period < order.until
+        and (order.limit == 0 or share.excused.units == promised.units - order.limit.units)
+    })
     and every order in @shutdowns {
       if order.from <= period < order.until {
         share.excused.units >= promised.units - order.limit.units
@@ -113,20 +118,29 @@ pub proof fn a_site_is_fairly_judged(pool: Pool, period: Period, breakdown: Brea
   prove pool.output_of(breakdown.sites[i], period) == breakdown.outputs[i]
 }
 
-proof fn outputs_match_sites(pool: Pool, period: Period, names: [Text]) {
-  spec present = names.filter(name => pool.output_of(name, period) is not none)
-  spec outputs = names.filter_map(name => pool.output_of(name, period))
-  claim present.size == outputs.size
-    and every i, name in present { pool.output_of(name, period) == outputs[i] }
+// Whether none of the owner's sites caused a half hour's miss.
+spec fn Pool.is_blameless(self, owner: Text, period: Period) -> Bool {
+  settled = @half_hour(period) else return true
+  every i, name in @sites_in(period) {
+    if @sites.get(name)?.owner == owner { settled.shares.get(i)?.role is not some(:caused) }
+  }
 }
 
-proof fn same_shares(
-  shares: [Share],
-  account: Size,
-  accounts: [Size],
-  owner: Text,
-  owners: [Text],
-) {
-  require every i in 0..shares.size { (accounts.get(i) == account) == (owners.get(i) == owner) }
-  claim shares_of(account, shares, accounts) == shares_of(owner, shares, owners)
+// Whatever anyone else's sites did, an owner pays no penalty in a month when their own caused no
+// miss.
+pub proof fn nobody_pays_for_another(pool: Pool, month: time.YearMonth, line: OwnerStatement) {
+  require pool.statement(month) returns statement and statement.owners.has(line)
+  require every period in periods_in(month) { pool.is_blameless(line.owner, period) }
+  claim line.earnings.penalty == 0 and line.misses_caused == 0
+
+  prove every period in periods_in(month) {
+    pool.shares_owned(line.owner, period)
+      .all(share => share.penalty == 0 and share.role is not :caused)
+  } by {
+    blameless_shares(pool, line.owner, period)
+  }
+
+  spec shares = periods_in(month).flat_map(period => pool.shares_owned(line.owner, period))
+  prove every share in shares { share.penalty == 0 and share.role is not :caused }
+  prove shares.sum(share => share.penalty.units) == 0
 }
