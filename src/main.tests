@@ -75,9 +75,19 @@ test "a bad row is refused, with its file and line" with scenarios {
   (name, row, reason) = each(
     ("contracts.csv", "Doi,101,0,", "line 5: fee_percent: must be from 0 to 100"),
     ("contracts.csv", "Doi,5,0,-1", "line 5: penalty_cap: can't be negative"),
+    ("contracts.csv", "Aoki,5,0,", `line 5: "Aoki" already has a contract`),
+    ("sites.csv", "aoki-barn,Baba", `line 6: there's already a site "aoki-barn"`),
     ("sites.csv", "doi-house,Doi", `line 6: "Doi" has no contract`),
     ("sites.csv", `"doi-house,Aoki`, "line 6: a quote isn't closed"),
     ("prices.csv", "2027-04-11T12:00,10,-1,0", "line 5: shortage: must be at least 0"),
+    ("prices.csv", "2027-04-10T12:00,1,1,1", "line 5: 2027-04-10T12:00 already has prices"),
+    ("promises.csv", "barn,2027-04-10T12:00,1", `line 14: there's no site "barn"`),
+    (
+      "promises.csv",
+      "aoki-barn,2027-04-10T12:00,1",
+      `line 14: "aoki-barn" already has a promise for 2027-04-10T12:00`,
+    ),
+    ("shutdowns.csv", "barn,2027-04-30T23:30,2027-05-02T00:00,0", `line 3: there's no site "barn"`),
     (
       "promises.csv",
       "aoki-barn,2027-04-11T12:15,1",
@@ -132,6 +142,20 @@ test "nothing is printed for a month with a gap, or with no readings" with scena
   })
 }
 
+test "both commands say why a half hour can't be settled" with scenarios {
+  command = each(april, "explain pool 2027-04-30T23:30")
+  with_example(() => {
+    append("readings.csv", "aoki-barn,2027-04-30T23:30,1,")
+    expect run_command(command)
+      == refusal(`"aoki-barn" has a reading for 2027-04-30T23:30, but no promise`)
+    append("promises.csv", "aoki-barn,2027-04-30T23:30,1000000000")
+    expect run_command(command) == refusal("2027-04-30T23:30 has no prices")
+    append("prices.csv", "2027-04-30T23:30,10,10,10")
+    expect run_command(command)
+      == refusal("the energy in 2027-04-30T23:30 is worth over ten billion yen")
+  })
+}
+
 test "a missing file or a wrong command line exits with 2" with scenarios {
   with_example(() => {
     expect run_command("statement nowhere 2027-04") == CommandResult {
@@ -172,6 +196,24 @@ fn add_order(site: Str, limit: Kwh, from: Str = "12:00", until: Str = "12:30") {
 }
 
 fn printed(lines: Str) -> CommandResult { CommandResult { stdout: "{lines}\n" } }
+
+test "errors that cancel are shown as offset, and cost nothing" with scenarios {
+  with_empty_pool(() => {
+    add_owner("Aoki", ["barn", "shop"])
+    add_output("barn", 20, 15)
+    add_output("shop", 10, 15)
+    expect run_command(explain_noon) == printed("""
+      Half hour from 2027-04-10T12:00, in kWh and yen
+
+      Site  Role    Promised  Excused  Metered   Error  By battery  Penalty  Saved
+      barn  offset    20.000    0.000   15.000  -5.000       0.000        0      0
+      shop  offset    10.000    0.000   15.000   5.000       0.000        0      0
+
+      The pool was on target, for a penalty of 0 yen.
+      Without its batteries it would have been on target.
+      """)
+  })
+}
 
 test "an order that allows more than the promise excuses nothing" with scenarios {
   with_empty_pool(() => {

@@ -94,3 +94,37 @@ test "a month with a gap in its records isn't settled" {
   pool.add_promise("b", noon(), 1_000_000_000)
   expect pool.statement(april) fails :too_large(_)
 }
+
+type Sign = Int where -1 <= it <= 1
+
+data Roof { promised: Sign, metered: Sign, battery: Kwh, is_stopped: Bool }
+
+// Each promise and reading is 0, or a sixth of the most that a half hour may hold, all month long.
+test "a month of huge half hours is settled" (roofs: [Roof; 3], is_cheap: Bool) {
+  may = time.YearMonth { year: 2027, month: 5 }
+  periods = periods_in(may)
+  rate: half_hour.PenaltyRate = if is_cheap { 0.01 } else { 10 }
+  size: Kwh = if is_cheap { 166_666_666_666.666 } else { 166_666_666.666 }
+  var pool = Pool.new()
+  pool.add_contract(Contract { owner: "a", fee_percent: 100, battery_percent: 100, penalty_cap: 0 })
+  for period in periods {
+    pool.add_prices(period, Prices { energy: rate, shortage: rate, surplus: rate })
+  }
+
+  for i, roof in roofs {
+    pool.add_site("{i}", "a")
+    if roof.is_stopped {
+      pool.add_shutdown("{i}", Shutdown { from: periods[0], until: at("06-01T00:00") })
+    }
+
+    for period in periods {
+      pool.add_promise("{i}", period, size * roof.promised)
+      pool.add_reading("{i}", period, Reading {
+        metered: size * roof.metered,
+        battery: roof.battery,
+      })
+    }
+  }
+
+  expect pool.statement(may).half_hours == 31 * 48
+}
