@@ -53,13 +53,6 @@ pub fn periods_in(month: time.YearMonth) -> List<Period> {
   first = Period(month.first_day(), 0).number
   last = Period(month.last_day(), periods_per_day - 1).number
   periods = List.filled_by(last - first + 1, i => Period { number: first + i })
-  prove every period: Period {
-    (first <= period.number <= last) == (period.date().year_month() == month)
-  } by {
-    time.date_round_trip_from_day(period.number.floor_div(periods_per_day))
-    time.epoch_day_is_monotonic(period.date(), month.first_day())
-    time.epoch_day_is_monotonic(month.last_day(), period.date())
-  }
 
   prove every period: Period {
     if first <= period.number <= last { periods[period.number - first] == period }

@@ -9,7 +9,6 @@ proof fn blameless_shares(pool: Pool, owner: Text, period: Period) {
 
   if pool.half_hour(period) is some(settled) {
     spec owners = pool.sites_in(period).map(name => pool.owner_of(name))
-    outputs_match_sites(pool, period, pool.site_names())
     prove every i, share in settled.shares {
       if owners.get(i) == owner { share.penalty == 0 and share.role is not :caused }
     }

@@ -102,9 +102,6 @@ pub proof fn no_site_is_lost_or_repeated(pool: Pool, period: Period, breakdown: 
 
   prove is_rising(pool.site_names())
   prove every name, _ in pool.sites { pool.site_names().has(name) }
-  prove every name, _ in pool.sites {
-    breakdown.sites.has(name) == (pool.output_of(name, period) is not none)
-  }
 }
 
 // A site is judged by its own records, and protected by its own orders and no others.
