@@ -100,28 +100,56 @@ test "an owner is paid for 4 kWh, less the fee and a capped penalty" {
 
 ## What's proved, and what's tested
 
-Proved of each half hour that's settled, given its sites' promises, readings and limits:
+The proofs run from the records that go into a `Pool` to the statements and breakdowns it gives.
+src/pool_spec.stet defines the terms that the pool's claims use.
+
+Proved of a pool's records:
+- A record is kept as given, under its own owner, site or half hour, and changes no other. It's
+  refused just when it's repeated, names an unknown owner or site, or is an order that doesn't end
+  after it starts. A refusal changes nothing.
+- A half hour is settled at its own prices. Each site that has a reading for it is there once, with
+  its own promise and reading, under the lowest of its own orders that are in force.
+- A breakdown is refused just when a site has only one of its promise and its reading, or when sites
+  took part and the half hour has no prices or is over the size limit. A statement is refused just
+  when one of its month's half hours is.
+
+Proved of each half hour that's settled, in a breakdown or a statement:
+- A site's sales are what it sent, at the price of energy.
 - The sites' penalties add up to what the grid charges for the pool's net miss. They're in
   proportion to the errors in its direction, to within ¥0.00001, and none is more than the grid
   would have charged that site alone.
-- A site whose error went against the pool's miss, or that made none, pays no penalty.
+- A site whose error went against the pool's miss, or that made none, pays no penalty. A site's role
+  agrees with its error and the miss, and only one that's shown as "caused" pays.
 - A partial order excuses just the part of the promise above its limit, and without an order nothing
   is excused. A site's error is what it sent, less the rest of its promise.
 - A site that kept within a full stop and its promise pays no penalty, and adds nothing to the miss.
 - A site that sends all it can within an order never has a larger error than without the order, nor
   one in the other direction.
-- The batteries' credits add up to the penalty that they saved, and go only to those that worked
-  against the miss and broke no order.
+- A battery that moved its site the way that it erred counts in full, up to that error, unless the
+  site broke an order. No other counts at all.
+- The batteries' credits add up to the penalty that they saved together. Those that worked against
+  the miss share it by the kWh that count, to within ¥0.00001, and the others get nothing. None gets
+  more than the grid charges for a miss of the energy that it made up.
 
-Proved of each month's statement, given its half hours and whose sites they hold:
+Proved of each month's statement:
+- It covers each half hour of the calendar month once. The grid's sales and penalty are their
+  totals, each rounded down, and the owners' sales and penalties add up to them.
 - The owners' payments and the aggregator's share add up to the net settlement, in whole yen. That
   share is the fees, less the rewards and what was absorbed.
-- An owner's penalty is less than a yen from the exact total for their own sites. They pay it up to
-  their cap, and the aggregator absorbs the rest.
-- Fees and rewards are the contract's percentages, rounded down.
+- It has a line for each contract, in order of name. An owner's sales and penalty are each less than
+  a yen from the exact total for their own sites. Their excused energy and counts of misses are
+  exactly those of their own sites.
+- An owner pays their penalty up to their own cap, and the aggregator absorbs the rest. One whose
+  sites caused no miss pays none.
+- An owner's fee and reward are their own contract's percentages, rounded down, of their sales, if
+  those are positive, and of their own batteries' credits.
 
-Only tested, with examples and against a plain model on generated pools: matching records to their
-sites, half hours and contracts; adding up each owner's sales and battery credits; how much credit
-each battery gets; who gets a spare yen; and the counts of misses and excused energy. Reading the
-files and printing are tested with examples. Overflow is checked at run time, and a half hour that's
-large enough to cause it is refused.
+Where the proofs stop:
+- Who gets a spare yen, or a spare ¥0.00001, is only tested, and so is the reason that a refusal
+  gives. Statements and breakdowns are compared with a plain model, on generated pools that have
+  absent sites, long and overlapping orders, lost records and half hours in other months.
+- The command is only tested, with examples and a full month of 1,000 sites. That covers reading the
+  files and their times, leaving out other months' rows, printing and exit codes.
+- The proofs are about calls that return. Overflow is checked at run time, where it would stop the
+  program. That the size limit keeps a month from overflowing is only tested.
+- They rely on the claims of Stet's own libraries, such as those for dates and for splitting money.
