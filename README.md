@@ -74,14 +74,15 @@ A full month of 10,000 sites, which is 1 GB of CSV, takes about 10 seconds and 2
 
 ## The library
 
+To use it in your own program, run `stet add PATH/src solar/pool` there, where PATH is this folder.
 Start from src/pool.stet, which reads no files. To settle a single half hour from plain values, use
 `settle` in src/half_hour.stet.
 
 ```stet
-import ./contract { Contract }
-import ./half_hour { Prices }
-import ./period { Period }
-import ./pool { Pool, Reading }
+import solar/pool { Pool, Reading }
+import solar/pool/contract { Contract }
+import solar/pool/half_hour { Prices }
+import solar/pool/period { Period }
 
 test "an owner is paid for 4 kWh, less the fee and a capped penalty" {
   noon = Period.parse("2027-04-10T12:00") else panic("that's a half hour")
