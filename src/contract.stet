@@ -1,4 +1,7 @@
 // An owner's contract, and what it pays them for a month.
+
+pub module
+
 import ./units { ExactYen, Yen, round_down }
 
 pub type Hundredths = Decimal(2)
@@ -38,7 +41,7 @@ pub spec fn Contract.is_honored(self, earnings: Earnings, saved: Int) -> Bool {
     and battery_reward.units == saved * @battery_percent.units / (10_000 * 100_000)
 }
 
-pub fn Contract.earnings(self, sales: Yen, penalty: Yen, saved: ExactYen) -> Earnings {
+internal fn Contract.earnings(self, sales: Yen, penalty: Yen, saved: ExactYen) -> Earnings {
   require penalty >= 0, saved >= 0
   claim result.sales == sales and result.penalty == penalty and @is_honored(result, saved.units)
 

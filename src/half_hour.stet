@@ -1,4 +1,7 @@
 // Settles one half hour: what the pool earned, what it was charged, and which sites pay for it.
+
+pub module
+
 import ./shares { divide, is_proportional }
 import ./units { ExactYen, Kwh, YenPerKwh, value_of }
 
@@ -232,7 +235,7 @@ proof fn at_most_the_full_rate(share: Int, total: Int, rate: Int, weight: Int, w
 }
 
 // Returns a share for each of `outputs`, in the same order.
-pub fn settle(outputs: [Output], prices: Prices) -> HalfHour {
+pub fn settle(outputs: [Output], prices: Prices) -> HalfHour fails TooLarge {
   claim fails == is_too_large(outputs, prices)
   claim if succeeds { result.shares.size == outputs.size }
   claim if succeeds {

@@ -3,9 +3,8 @@
 import time
 import ./contract { Contract, Earnings }
 import ./half_hour { Output, Prices, Role, Share }
-import ./ledger { AggregatorStatement, OwnerStatement, Statement }
 import ./period { Period }
-import ./pool { Pool, Problem, Reading, Shutdown }
+import ./pool { AggregatorStatement, OwnerStatement, Pool, Problem, Reading, Shutdown, Statement }
 import ./units { ExactYen, Kwh, Yen, YenPerKwh }
 
 const owner_count = 3

@@ -1,5 +1,8 @@
 // A half hour, named by the time in Japan at which it starts. Japan's clocks never change, so every
 // day has 48.
+
+pub module
+
 import time
 
 const periods_per_day = 48

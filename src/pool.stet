@@ -1,14 +1,22 @@
 // The library's front door. Give a Pool its contracts, then its sites, and then its prices,
 // promises, readings and shutdowns in any order. Then ask for a month's statement, or for the
 // breakdown of one half hour. A call that fails leaves the pool as it was.
+
+pub module
+
 part pool_spec, pool_lemmas
 
 import time
 import ./contract { Contract }
 import ./half_hour { HalfHour, Limit, Output, Prices, Share, TooLarge, is_too_large, settle }
-import ./ledger { Account, Ledger, OwnerStatement, Statement, shares_of }
+import ./ledger { Account, Ledger, shares_of }
 import ./period { Period, periods_in }
 import ./units { Kwh, is_rounded_down }
+
+// Callers get statements, but not the ledger, which trusts what it's told about who owns what.
+pub type Statement = ledger.Statement
+pub type OwnerStatement = ledger.OwnerStatement
+pub type AggregatorStatement = ledger.AggregatorStatement
 
 // What a site sent to the grid, and how much of that came from its battery.
 pub data Reading { metered: Kwh, battery: Kwh = 0 }
@@ -91,7 +99,7 @@ spec fn Pool.is_same_but_for(self, name: Str, before: Pool) -> Bool {
     }
 }
 
-pub fn Pool.add_contract(edit self, take contract: Contract) {
+pub fn Pool.add_contract(edit self, take contract: Contract) fails Problem {
   claim fails == (old @contracts).has(contract.owner)
   claim if fails { identical(self, old self) }
   claim if succeeds {
@@ -104,7 +112,7 @@ pub fn Pool.add_contract(edit self, take contract: Contract) {
   @contracts[contract.owner] = contract
 }
 
-pub fn Pool.add_site(edit self, name: Str, owner: Str) {
+pub fn Pool.add_site(edit self, name: Str, owner: Str) fails Problem {
   claim succeeds == (@contracts.has(owner) and not (old @sites).has(name))
   claim if fails { identical(self, old self) }
   claim if succeeds {
@@ -122,7 +130,7 @@ pub fn Pool.add_site(edit self, name: Str, owner: Str) {
   @sites[name] = Site { owner }
 }
 
-pub fn Pool.add_prices(edit self, period: Period, prices: Prices) {
+pub fn Pool.add_prices(edit self, period: Period, prices: Prices) fails Problem {
   claim fails == (old @prices).has(period)
   claim if fails { identical(self, old self) }
   claim if succeeds { has_gained(@prices, old @prices, period, prices) }
@@ -132,7 +140,7 @@ pub fn Pool.add_prices(edit self, period: Period, prices: Prices) {
   @prices[period] = prices
 }
 
-pub fn Pool.add_promise(edit self, name: Str, period: Period, promised: Kwh) {
+pub fn Pool.add_promise(edit self, name: Str, period: Period, promised: Kwh) fails Problem {
   claim succeeds == ((old @sites).get(name) is some(was) and not was.promises.has(period))
   claim if fails { identical(self, old self) }
   claim if succeeds {
@@ -149,7 +157,7 @@ pub fn Pool.add_promise(edit self, name: Str, period: Period, promised: Kwh) {
   site.promises[period] = promised
 }
 
-pub fn Pool.add_reading(edit self, name: Str, period: Period, reading: Reading) {
+pub fn Pool.add_reading(edit self, name: Str, period: Period, reading: Reading) fails Problem {
   claim succeeds == ((old @sites).get(name) is some(was) and not was.readings.has(period))
   claim if fails { identical(self, old self) }
   claim if succeeds {
@@ -166,7 +174,7 @@ pub fn Pool.add_reading(edit self, name: Str, period: Period, reading: Reading) 
   site.readings[period] = reading
 }
 
-pub fn Pool.add_shutdown(edit self, name: Str, shutdown: Shutdown) {
+pub fn Pool.add_shutdown(edit self, name: Str, shutdown: Shutdown) fails Problem {
   claim succeeds == ((old @sites).has(name) and shutdown.from < shutdown.until)
   claim if fails { identical(self, old self) }
   claim if succeeds {
@@ -327,7 +335,7 @@ fn Pool.record(self, edit ledger: Ledger, members: [Member], period: Period) {
 }
 
 // Lists every owner who has a contract, in order of name.
-pub fn Pool.statement(self, month: time.YearMonth) -> Statement {
+pub fn Pool.statement(self, month: time.YearMonth) -> Statement fails Problem {
   spec periods = periods_in(month)
 
   claim fails == periods.any(period => @is_refused(period))
@@ -386,7 +394,7 @@ pub fn Pool.statement(self, month: time.YearMonth) -> Statement {
 pub data Breakdown { sites: List<Text>, outputs: List<Output>, half_hour: HalfHour }
 
 // Returns none if no site took part.
-pub fn Pool.breakdown(self, period: Period) -> Breakdown? {
+pub fn Pool.breakdown(self, period: Period) -> Breakdown? fails Problem {
   claim fails == @is_refused(period)
   claim if succeeds { (result is none) == (@sites_in(period).size == 0) }
 

@@ -2,9 +2,8 @@
 import time
 import unicode { Align }
 import ./half_hour { Role }
-import ./ledger { OwnerStatement, Statement }
 import ./period { Period }
-import ./pool { Breakdown }
+import ./pool { Breakdown, OwnerStatement, Statement }
 import ./units { ExactYen, Kwh, Yen }
 
 fn yen(amount: Yen) -> Text { amount.text().with_commas() }

@@ -1,5 +1,7 @@
 // Quantities of energy and money. All of them are exact.
 
+pub module
+
 pub type Kwh = Decimal(3)
 pub type YenPerKwh = Decimal(2)
 pub type Yen = Decimal(0)
@@ -8,9 +10,9 @@ pub type Yen = Decimal(0)
 // amounts stay in this form until the month ends.
 pub type ExactYen = Decimal(5)
 
-pub const exact_units_per_yen = 100_000
+internal const exact_units_per_yen = 100_000
 
-pub fn value_of(energy: Kwh, price: YenPerKwh) -> ExactYen {
+internal fn value_of(energy: Kwh, price: YenPerKwh) -> ExactYen {
   claim result.units == energy.units * price.units
 
   ExactYen.units(energy.units * price.units)
@@ -21,7 +23,7 @@ pub spec fn is_rounded_down(yen: Int, exact: Int) -> Bool {
   yen * 100_000 <= exact < (yen + 1) * 100_000
 }
 
-pub fn round_down(amount: ExactYen) -> Yen {
+internal fn round_down(amount: ExactYen) -> Yen {
   claim is_rounded_down(result.units, amount.units)
 
   Yen.units(amount.units.floor_div(exact_units_per_yen))
