@@ -1,0 +1,114 @@
+// A pool that's read from files has only the rows that it needs. These tests compare it with one
+// that was given every record directly.
+import system { FakeDisk }
+import time
+import ./period { periods_in }
+
+with Fs, Disk, FileInfo, FileControl = FakeDisk.new()
+
+const april = time.YearMonth { year: 2027, month: 4 }
+const may = time.YearMonth { year: 2027, month: 5 }
+const site_count = 2
+const half_hour_count = 4
+
+type SiteNumber = Int where 0 <= it < site_count
+type Length = Int where 1 <= it <= half_hour_count + 2
+type Start = Int where -2 <= it <= half_hour_count
+
+data Sent { promised: i16, metered: i16, battery: i16? }
+data HalfHour { energy: i16, shortage: u16, surplus: u16, sites: [Sent?; site_count] }
+data Order { site: SiteNumber, from: Start, length: Length, limit: u8 }
+
+data Records {
+  caps: [u8?; site_count],
+  half_hours: [HalfHour; half_hour_count],
+  orders: List<Order>,
+}
+
+// Half of the half hours are at the end of April, and the rest at the start of May.
+fn period_at(n: Int) -> Period {
+  Period { number: Period(may.first_day(), 0).number - half_hour_count / 2 + n }
+}
+
+fn cell<T: Shown>(value: T?) -> Text {
+  if value is some(given) { "{given}" } else { "" }
+}
+
+fn write_line(name: Str, line: Str) {
+  Fs.files.get_or_insert("pool/{name}.csv", []).extend("{line}\n")
+}
+
+// Writes each record to the folder "pool", and adds it to the pool that it returns.
+fn Records.write(self) -> Pool {
+  write_line("contracts", "owner,fee_percent,battery_percent,penalty_cap")
+  write_line("sites", "site,owner")
+  write_line("prices", "start,energy,shortage,surplus")
+  write_line("promises", "site,start,kwh")
+  write_line("readings", "site,start,kwh,battery_kwh")
+  write_line("shutdowns", "site,from,until,limit_kwh")
+
+  var whole = Pool.new()
+  for site, cap in @caps {
+    owner = "owner {site}"
+    penalty_cap: Cap? = if cap is some(yen) { units.Yen(yen) } else { none }
+    write_line("contracts", "{owner},7.5,40,{cell(penalty_cap)}")
+    whole.add_contract(Contract { owner, fee_percent: 7.5, battery_percent: 40, penalty_cap })
+    write_line("sites", "site {site},{owner}")
+    whole.add_site("site {site}", owner)
+  }
+
+  for n, half_hour in @half_hours {
+    start = period_at(n)
+    prices = Prices {
+      energy: YenPerKwh.units(half_hour.energy),
+      shortage: YenPerKwh.units(half_hour.shortage),
+      surplus: YenPerKwh.units(half_hour.surplus),
+    }
+
+    write_line("prices", "{start},{prices.energy},{prices.shortage},{prices.surplus}")
+    whole.add_prices(start, prices)
+    for site, part in half_hour.sites {
+      sent = part else continue
+      (promised, metered) = (Kwh.units(sent.promised), Kwh.units(sent.metered))
+      battery = sent.battery.map(wh => Kwh.units(wh))
+      write_line("promises", "site {site},{start},{promised}")
+      whole.add_promise("site {site}", start, promised)
+      write_line("readings", "site {site},{start},{metered},{cell(battery)}")
+      whole.add_reading("site {site}", start, Reading { metered, battery: battery else 0 })
+    }
+  }
+
+  for order in @orders {
+    (from, until) = (period_at(order.from), period_at(order.from + order.length))
+    limit: Limit = Kwh.units(order.limit)
+    write_line("shutdowns", "site {order.site},{from},{until},{limit}")
+    whole.add_shutdown("site {order.site}", Shutdown { from, until, limit })
+  }
+
+  whole
+}
+
+fn read_month(month: time.YearMonth) -> Pool {
+  periods = periods_in(month)
+  read_pool("pool", periods[0], periods[periods.size - 1])
+}
+
+test "leaving rows out changes no statement or breakdown" (records: Records) {
+  whole = records.write()
+  for month in [april, may] {
+    expect read_month(month).statement(month) == whole.statement(month)
+  }
+
+  for n in 0..half_hour_count {
+    start = period_at(n)
+    expect read_pool("pool", start, start).breakdown(start) == whole.breakdown(start)
+  }
+}
+
+test "a read that fails is never taken for the end of a file" (records: Records) {
+  whole = records.write()
+  simulate(() => {
+    read = read_month(may) catch io.Error(_) { return }
+    expect read.statement(may) == whole.statement(may)
+  })
+}
