@@ -17,6 +17,8 @@ fn is_in_calendar(day: Int) -> Bool { time.DayNumber.of(day) is not none }
 pub type Slot = Int where 0 <= it < periods_per_day
 
 pub fn Period.new(date: time.Date, slot: Slot) -> Period {
+  claim result.date() == date and result.slot() == slot
+
   Period { number: date.day_number() * periods_per_day + slot }
 }
 
@@ -52,6 +54,9 @@ pub fn periods_in(month: time.YearMonth) -> List<Period> {
   // It has each of the month's half hours once, in order, and no other.
   claim every period: Period { result.has(period) == (period.date().year_month() == month) }
   claim every i, period in result { period.number == result[0].number + i }
+
+  // This doesn't go through `Period.date`, so that one slip can't change both.
+  claim result.size == month.last_day().day * 48
 
   first = Period(month.first_day(), 0).number
   last = Period(month.last_day(), periods_per_day - 1).number
