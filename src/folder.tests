@@ -105,8 +105,23 @@ test "leaving rows out changes no statement or breakdown" (records: Records) {
   }
 }
 
-test "a read that fails is never taken for the end of a file" (records: Records) {
-  whole = records.write()
+test "a read that fails is never taken for the end of a file" {
+  sent = Sent { promised: 5000, metered: 0, battery: none }
+  half_hour = HalfHour { energy: 1000, shortage: 3000, surplus: 500, sites: [sent, sent] }
+  whole = Records {
+    caps: [none, 100],
+    half_hours: [half_hour; half_hour_count],
+    orders: [Order { site: 0, from: 0, length: half_hour_count, limit: 0 }],
+  }.write()
+
+  // A short file is read in one go. A long row about another month puts the rest in a later read.
+  gone = "x".repeat(150_000)
+  for (name, cells) in [("readings", "0,"), ("shutdowns", "2027-01-02T00:00,0")] {
+    (header, rows) = Fs.files["pool/{name}.csv"].cut('\n')
+    Fs.files["pool/{name}.csv"] =
+      concat([header, "\n{gone},2027-01-01T00:00,{cells}\n", rows else panic("it has a header")])
+  }
+
   simulate(() => {
     read = read_month(may) catch io.Error(_) { return }
     expect read.statement(may) == whole.statement(may)
