@@ -95,6 +95,16 @@ test "batteries that only cancel each other save nothing" {
   expect settle([with_battery(0, 3, 3), with_battery(3, 0, -3)], prices).saved == 0
 }
 
+test "a battery that makes a shortage takes away the saving of one that softens it" {
+  helper = with_battery(10, 15, 5)
+  expect settle([site(20, 8), helper], prices).savings() == [0, 150]
+  expect settle([with_battery(20, 8, -12), helper], prices).savings() == [0, 0]
+}
+
+test "the miss without batteries leaves in one that only kept its own site's promise" {
+  expect settle([with_battery(10, 10, 5)], prices).unaided_miss == 0
+}
+
 test "a half hour with no sites is empty" { expect settle([], prices).penalty == 0 }
 
 test "a half hour may be worth up to ten billion yen" {

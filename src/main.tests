@@ -64,6 +64,20 @@ test "other months' records are left out, even for a site that has gone" with sc
   })
 }
 
+test "a row about another month still has to be well formed" with scenarios {
+  with_example(() => {
+    append("prices.csv", "2027-05-01T00:00,10,-1,0")
+    expect run_command(april) == refusal("prices.csv: line 5: shortage: must be at least 0")
+  })
+}
+
+test "a repeated order is accepted, and excuses nothing more" with scenarios {
+  with_example(() => {
+    append("shutdowns.csv", "baba-school,2027-04-10T12:00,2027-04-10T12:30,0")
+    expect run_command(april) == CommandResult { stdout: expected_statement }
+  })
+}
+
 test "a shutdown that spans the month applies within it" with scenarios {
   with_example(() => {
     append("shutdowns.csv", "aoki-barn,2027-03-01T00:00,2027-06-01T00:00,19")
@@ -309,6 +323,26 @@ test "a battery that charges under a partial order is credited like any other" w
 
       The pool was 2.000 kWh over, for a penalty of 10 yen.
       Without its batteries it would have been 5.000 kWh over.
+      """)
+  })
+}
+
+test "batteries share a saving, even if one of them wasn't needed" with scenarios {
+  with_empty_pool(() => {
+    add_owner("Aoki", ["barn", "mill", "shop"])
+    add_output("barn", 100, 0)
+    add_output("mill", 0, 100, battery: "100")
+    add_output("shop", 0, 10, battery: "10")
+    expect run_command(explain_noon) == printed("""
+      Half hour from 2027-04-10T12:00, in kWh and yen
+
+      Site  Role      Promised  Excused  Metered     Error  By battery   Penalty        Saved
+      barn  softened   100.000    0.000    0.000  -100.000       0.000         0            0
+      mill  caused       0.000    0.000  100.000   100.000     100.000  45.45455  2,681.81818
+      shop  caused       0.000    0.000   10.000    10.000      10.000   4.54545    268.18182
+
+      The pool was 10.000 kWh over, for a penalty of 50 yen.
+      Without its batteries it would have been 100.000 kWh short.
       """)
   })
 }
