@@ -15,6 +15,14 @@ stop, which has a limit of 0, a site is never short, even if it draws energy.
 A meter can't say why output was lost, so a site that cuts deeper than a partial order asks is short
 by the difference. If a site can only obey an order by switching off, record it as a full stop.
 
+## Batteries
+
+A battery counts only for the part of its site's error that it made, which `explain` shows as "By
+battery". The miss "without its batteries" is the pool's miss, less that column. So it doesn't show
+what a battery did to make up for its own panels, or anything that it did while its site broke an
+order. The saving is worked out for all the batteries together, so one that makes the miss worse
+lowers the others' credit.
+
 ## The command
 
 Build it with `stet build`, and try it on the example:
@@ -54,7 +62,8 @@ Build it with `stet build`, and try it on the example:
     Aggregator's share     -67
     Owners' payments     1,340
 
-The folder holds six CSV files, each with a header. Rows about other months are left out.
+The folder holds six CSV files, each with a header. Rows about other months are left out, but
+they still have to be well formed.
 
 | File | Columns | |
 |-|-|-|
@@ -70,7 +79,9 @@ percentages up to two. "Misses caused" and "Misses softened" count each of an ow
 each half hour. The command exits with 1 if the records are wrong or incomplete, with 2 for a wrong
 command line or a file that can't be read, and with 3 if its output was lost.
 
-A full month of 10,000 sites, which is 1 GB of CSV, takes about 10 seconds and 2 GB of memory.
+A full month of 10,000 sites, which is 1 GB of CSV, takes about 10 seconds and 2 GB of memory. Each
+half hour looks through all of a site's orders, so with a separate order for every site and half
+hour, it takes about a minute.
 
 ## The library
 
@@ -107,7 +118,7 @@ src/pool_spec.stet defines the terms that the pool's claims use.
 Proved of a pool's records:
 - A record is kept as given, under its own owner, site or half hour, and changes no other. It's
   refused just when it's repeated, names an unknown owner or site, or is an order that doesn't end
-  after it starts. A refusal changes nothing.
+  after it starts, except that an order may be repeated. A refusal changes nothing.
 - A half hour is settled at its own prices. Each site that has a reading for it is there once, with
   its own promise and reading, under the lowest of its own orders that are in force.
 - A breakdown is refused just when a site has only one of its promise and its reading, or when sites
@@ -128,9 +139,10 @@ Proved of each half hour that's settled, in a breakdown or a statement:
   one in the other direction.
 - A battery that moved its site the way that it erred counts in full, up to that error, unless the
   site broke an order. No other counts at all.
-- The batteries' credits add up to the penalty that they saved together. Those that worked against
-  the miss share it by the kWh that count, to within ¥0.00001, and the others get nothing. None gets
-  more than the grid charges for a miss of the energy that it made up.
+- The batteries' credits add up to the penalty that the kWh that count saved together, if any. Those
+  that worked against the miss that there would have been without those kWh share it in proportion,
+  to within ¥0.00001, and the others get nothing. None gets more than the grid charges for a miss of
+  the energy that it made up.
 
 Proved of each month's statement:
 - It covers each half hour of the calendar month once. The grid's sales and penalty are their
@@ -149,8 +161,9 @@ Where the proofs stop:
 - Who gets a spare yen, or a spare ¥0.00001, is only tested, and so is the reason that a refusal
   gives. Statements and breakdowns are compared with a plain model, on generated pools that have
   absent sites, long and overlapping orders, lost records and half hours in other months.
-- The command is only tested, with examples and a full month of 1,000 sites. That covers reading the
-  files and their times, leaving out other months' rows, printing and exit codes.
+- The command is only tested, with examples, generated files, reads that fail and a full month of
+  1,000 sites. That covers reading the files, leaving out other months' rows, printing and exit
+  codes. Reading a time from text is only tested too, in the command and the library.
 - The proofs are about calls that return. Overflow is checked at run time, where it would stop the
   program. That the size limit keeps a month from overflowing is only tested.
 - They rely on the claims of Stet's own libraries, such as those for dates and for splitting money.

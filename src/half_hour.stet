@@ -38,7 +38,7 @@ pub data Share {
 // The pool's totals, with a share for each site. A miss is negative if the pool was short.
 pub type HalfHour {
   pub readonly miss: Kwh,
-  pub readonly unaided_miss: Kwh,  // What the miss would have been without the batteries.
+  pub readonly unaided_miss: Kwh,  // The miss, less each share's `by_battery`.
   pub readonly sales: ExactYen,
   pub readonly penalty: ExactYen,
   pub readonly saved: ExactYen,
@@ -48,7 +48,7 @@ pub type HalfHour {
   claim @shares.sum(share => share.penalty) == @penalty
   claim @shares.sum(share => share.saved) == @saved
   claim every share in @shares { share.penalty >= 0 and share.saved >= 0 }
-  // A site whose error reduced the miss pays nothing, and nor does one that made no error.
+  // Only a site that erred in the direction of the miss pays. That includes one that overshot.
   claim every share in @shares {
     if share.penalty != 0 { is_same_direction(share.error.units, @miss.units) }
   }
@@ -295,7 +295,7 @@ pub fn settle(outputs: [Output], prices: Prices) -> HalfHour fails TooLarge {
         == max(grid_charge(result.unaided_miss.units, prices) - result.penalty.units, 0)
   }
 
-  // Only a battery that worked against the miss, and broke no order, gets any of that.
+  // Only a battery that worked against the unaided miss, and broke no order, gets any of that.
   claim if succeeds {
     every i, share in result.shares {
       min(outputs[i].battery, 0) <= share.by_battery <= max(outputs[i].battery, 0)
@@ -325,7 +325,7 @@ pub fn settle(outputs: [Output], prices: Prices) -> HalfHour fails TooLarge {
     }
   }
 
-  // Those that worked against the miss share the saving by their kWh.
+  // Those that worked against the unaided miss share the saving by their kWh.
   claim if succeeds and result.saved > 0 {
     every share in result.shares {
       is_proportional(
