@@ -2,7 +2,22 @@
 
 ## Open questions about the spec
 
-None.
+1. Should a battery's credit depend on other batteries? Today they share one net saving. A battery
+   that covers 5 kWh of a 12 kWh shortage is credited ¥150 at ¥30 a kWh, but nothing if another
+   owner's battery made that shortage by charging. And one that adds 1 kWh, after another has
+   covered the whole shortage, still gets a share, although it only made a surplus. So rule 6 holds
+   for the batteries together, and not for each. The alternative is to credit each with the penalty
+   without it, less the real one, but those credits can add up to more than was saved.
+2. Should `explain` reword "Without its batteries it would have been…"? A site that promised 10 kWh,
+   and sent 5 from its panels and 5 from its battery, is "on target" in that line too, since such a
+   battery doesn't count. The alternative is to say "Without the errors that its batteries made".
+3. Should a malformed row about another month, such as next month's reading with a blank kwh, stop a
+   statement? Today it does. The alternative is to skip a row once its time shows that it isn't
+   needed.
+4. Does rule 3 cover an owner's other sites? If one is 5 kWh over and another 5 short, the owner
+   pays nothing. If an order holds the first to its promise, the second pays for its shortage. A
+   meter can't show the surplus that was lost, so excusing it would need an estimate of each site's
+   output.
 
 ## Rules that must always hold
 
@@ -30,7 +45,8 @@ None.
 - All metered energy is paid for, even if it broke an order. Output that an order took away isn't.
 - A battery counts only as far as it moved its site away from the site's promise, less what was
   excused, and not at all if the site broke an order. The batteries' saving is the penalty without
-  those moves, less the real one, and those that worked against the miss share it by their kWh.
+  those moves, less the real one. Those that worked against the miss without those moves share it by
+  their kWh.
 - A battery that overshoots can both earn a reward and pay for the miss that it made.
 - A half hour is refused if its energy, at its highest price, is worth over ten billion yen, since
   a month of those could overflow. Promises and readings both count, at no less than ¥0.01 a kWh.
@@ -42,4 +58,4 @@ None.
 - A payment, or the aggregator's share, can be negative. Nothing is carried to the next month.
 - A site with neither a promise nor a reading takes no part in that half hour. If it has just one of
   them, or the half hour has no prices, nothing is settled. A repeated record is refused too.
-- Where shutdown orders overlap, the lowest limit applies.
+- Shutdown orders may overlap, or be repeated, and then the lowest limit applies.
