@@ -347,6 +347,43 @@ test "batteries share a saving, even if one of them wasn't needed" with scenario
   })
 }
 
+test "a battery that only kept its site's promise isn't said to be needless" with scenarios {
+  with_empty_pool(() => {
+    add_owner("Aoki", ["barn"], terms: "5,50,250")
+    add_owner("Baba", ["shop"])
+    add_output("barn", 10, 10, battery: "5")
+    expect run_command(explain_noon) == printed("""
+      Half hour from 2027-04-10T12:00, in kWh and yen
+
+      Site  Role       Promised  Excused  Metered  Error  By battery  Penalty  Saved
+      barn  on target    10.000    0.000   10.000  0.000       0.000        0      0
+
+      The pool was on target, for a penalty of 0 yen.
+      Without the kWh under "By battery", it would have been on target.
+      """)
+  })
+}
+
+test "a breakdown's last line doesn't speak for a battery that broke an order" with scenarios {
+  with_empty_pool(() => {
+    add_owner("Aoki", ["barn"], terms: "5,50,250")
+    add_owner("Baba", ["shop"])
+    add_output("barn", 10, 9, battery: "4")
+    add_output("shop", 10, 8, battery: "-2")
+    add_order("barn", 5)
+    expect run_command(explain_noon) == printed("""
+      Half hour from 2027-04-10T12:00, in kWh and yen
+
+      Site  Role      Promised  Excused  Metered   Error  By battery  Penalty  Saved
+      barn  caused      10.000    5.000    9.000   4.000       0.000       10      0
+      shop  softened    10.000    0.000    8.000  -2.000      -2.000        0     10
+
+      The pool was 2.000 kWh over, for a penalty of 10 yen.
+      Without the kWh under "By battery", it would have been 4.000 kWh over.
+      """)
+  })
+}
+
 test "a statement charges and counts a site that's short under a partial order" with scenarios {
   with_empty_pool(() => {
     add_owner("Aoki", ["barn"], terms: "5,0,250")
