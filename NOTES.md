@@ -8,13 +8,10 @@
    covered the whole shortage, still gets a share, although it only made a surplus. So rule 6 holds
    for the batteries together, and not for each. The alternative is to credit each with the penalty
    without it, less the real one, but those credits can add up to more than was saved.
-2. Should `explain` reword "Without its batteries it would have been…"? A site that promised 10 kWh,
-   and sent 5 from its panels and 5 from its battery, is "on target" in that line too, since such a
-   battery doesn't count. The alternative is to say "Without the errors that its batteries made".
-3. Should a malformed row about another month, such as next month's reading with a blank kwh, stop a
+2. Should a malformed row about another month, such as next month's reading with a blank kwh, stop a
    statement? Today it does. The alternative is to skip a row once its time shows that it isn't
    needed.
-4. Does rule 3 cover an owner's other sites? If one is 5 kWh over and another 5 short, the owner
+3. Does rule 3 cover an owner's other sites? If one is 5 kWh over and another 5 short, the owner
    pays nothing. If an order holds the first to its promise, the second pays for its shortage. A
    meter can't show the surplus that was lost, so excusing it would need an estimate of each site's
    output.

@@ -18,10 +18,9 @@ by the difference. If a site can only obey an order by switching off, record it 
 ## Batteries
 
 A battery counts only for the part of its site's error that it made, which `explain` shows as "By
-battery". The miss "without its batteries" is the pool's miss, less that column. So it doesn't show
-what a battery did to make up for its own panels, or anything that it did while its site broke an
-order. The saving is worked out for all the batteries together, so one that makes the miss worse
-lowers the others' credit.
+battery". That column doesn't show what a battery did to make up for its own panels, or anything
+that it did while its site broke an order. The saving is worked out for all the batteries together,
+so one that makes the miss worse lowers the others' credit.
 
 ## The command
 
@@ -37,7 +36,7 @@ Build it with `stet build`, and try it on the example:
     chiba-shop   softened    10.000    0.000   15.000    5.000       5.000        0    150
 
     The pool was 12.000 kWh short, for a penalty of 360 yen.
-    Without its batteries it would have been 17.000 kWh short.
+    Without the kWh under "By battery", it would have been 17.000 kWh short.
 
     $ tmp/main statement example 2027-04
     Statement for 2027-04, in yen: 3 half hours

@@ -101,7 +101,7 @@ test "a battery that makes a shortage takes away the saving of one that softens 
   expect settle([with_battery(20, 8, -12), helper], prices).savings() == [0, 0]
 }
 
-test "the miss without batteries leaves in one that only kept its own site's promise" {
+test "the unaided miss leaves in a battery that only kept its own site's promise" {
   expect settle([with_battery(10, 10, 5)], prices).unaided_miss == 0
 }
 

@@ -224,7 +224,7 @@ test "errors that cancel are shown as offset, and cost nothing" with scenarios {
       shop  offset    10.000    0.000   15.000   5.000       0.000        0      0
 
       The pool was on target, for a penalty of 0 yen.
-      Without its batteries it would have been on target.
+      Without the kWh under "By battery", it would have been on target.
       """)
   })
 }
@@ -244,7 +244,7 @@ test "an order that allows more than the promise excuses nothing" with scenarios
       shop  softened    10.000    0.000   15.000    5.000       0.000        0      0
 
       The pool was 7.000 kWh short, for a penalty of 210 yen.
-      Without its batteries it would have been 7.000 kWh short.
+      Without the kWh under "By battery", it would have been 7.000 kWh short.
       """)
   })
 }
@@ -273,7 +273,7 @@ test "a partial order lowers a promise to its limit, and no further" with scenar
       shop   softened     10.000    0.000   12.000   2.000       0.000        0      0
 
       The pool was 4.000 kWh short, for a penalty of 120 yen.
-      Without its batteries it would have been 4.000 kWh short.
+      Without the kWh under "By battery", it would have been 4.000 kWh short.
       """)
   })
 }
@@ -302,7 +302,7 @@ test "a site that draws energy is short under a partial order, but not a full st
       shop   on target    -1.000    1.000   -2.000   0.000       0.000        0      0
 
       The pool was 1.500 kWh short, for a penalty of 45 yen.
-      Without its batteries it would have been 1.500 kWh short.
+      Without the kWh under "By battery", it would have been 1.500 kWh short.
       """)
   })
 }
@@ -322,7 +322,7 @@ test "a battery that charges under a partial order is credited like any other" w
       shop  caused      10.000    0.000   15.000   5.000       0.000       10      0
 
       The pool was 2.000 kWh over, for a penalty of 10 yen.
-      Without its batteries it would have been 5.000 kWh over.
+      Without the kWh under "By battery", it would have been 5.000 kWh over.
       """)
   })
 }
@@ -342,7 +342,7 @@ test "batteries share a saving, even if one of them wasn't needed" with scenario
       shop  caused       0.000    0.000   10.000    10.000      10.000   4.54545    268.18182
 
       The pool was 10.000 kWh over, for a penalty of 50 yen.
-      Without its batteries it would have been 100.000 kWh short.
+      Without the kWh under "By battery", it would have been 100.000 kWh short.
       """)
   })
 }

@@ -94,7 +94,7 @@ pub fn breakdown_text(start: Period, breakdown: Breakdown) -> Text {
 
   summary = """
     The pool was {miss_text(settled.miss)}, for a penalty of {exact_yen(settled.penalty)} yen.
-    Without its batteries it would have been {miss_text(settled.unaided_miss)}.
+    Without the kWh under "By battery", it would have been {miss_text(settled.unaided_miss)}.
     """
   "Half hour from {start}, in kWh and yen\n\n{layout(rows, text_columns: 2)}\n{summary}\n"
 }

@@ -7,4 +7,4 @@ baba-school  caused      40.000    0.000   34.000   -6.000       0.000      120 
 chiba-shop   softened    10.000    0.000   15.000    5.000       5.000        0    150
 
 The pool was 12.000 kWh short, for a penalty of 360 yen.
-Without its batteries it would have been 17.000 kWh short.
+Without the kWh under "By battery", it would have been 17.000 kWh short.
