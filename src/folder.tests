@@ -88,10 +88,9 @@ fn Records.write(self) -> Pool {
   whole
 }
 
-fn read_month(month: time.YearMonth) -> Pool {
-  periods = periods_in(month)
-  read_pool("pool", periods[0], periods[periods.size - 1])
-}
+fn read_for(asked: [Period]) -> Pool { read_pool("pool", asked[0], asked[asked.size - 1]) }
+
+fn read_month(month: time.YearMonth) -> Pool { read_for(periods_in(month)) }
 
 test "leaving rows out changes no statement or breakdown" (records: Records) {
   whole = records.write()
@@ -102,6 +101,90 @@ test "leaving rows out changes no statement or breakdown" (records: Records) {
   for n in 0..half_hour_count {
     start = period_at(n)
     expect read_pool("pool", start, start).breakdown(start) == whole.breakdown(start)
+  }
+}
+
+type Unreadable = blank | off_the_half_hour | no_such_day | padded
+type TimeCell = valid(Start) | invalid(Unreadable)
+type OtherCell = blank | number(i16) | site(SiteNumber) | anything(Text)
+type Dated = prices | promises | readings | shutdowns
+
+// One more row for a file, whose cells may hold anything. Only an order uses `until`.
+data Stray { file: Dated, start: TimeCell, until: TimeCell, others: [OtherCell; 3], is_first: Bool }
+
+fn TimeCell.written(self) -> Text {
+  match self {
+    :valid(n) => "{period_at(n)}"
+    :invalid(:blank) => ""
+    :invalid(:off_the_half_hour) => "2027-06-01T12:15"
+    :invalid(:no_such_day) => "2027-06-31T12:00"
+    :invalid(:padded) => " 2027-06-01T12:00"
+  }
+}
+
+fn OtherCell.written(self) -> Text {
+  match self {
+    :blank => ""
+    :number(n) => "{n}"
+    :site(site) => "site {site}"
+    :anything(text) => text
+  }
+}
+
+fn Stray.cells(self) -> List<Text> {
+  [a, b, c] = @others.map(other => other.written()) else panic("there are three")
+  match @file {
+    :prices => [@start.written(), a, b, c]
+    :promises => [a, @start.written(), b]
+    :readings => [a, @start.written(), b, c]
+    :shutdowns => [a, @start.written(), @until.written(), b]
+  }
+}
+
+// The half hours that the row is about, or none if its times don't say.
+fn Stray.half_hours(self) -> List<Period>? {
+  :valid(start) = @start else return none
+  if @file is not :shutdowns { return [period_at(start)] }
+  :valid(until) = @until else return none
+  if until <= start { return none }
+  List.filled_by(until - start, i => period_at(start + i))
+}
+
+fn Stray.write(self) {
+  var writer = csv.Writer.for_programs(',', line_ending: :lf)
+  writer.write_row(@cells())
+  line = writer.take_text()
+  path = "pool/{@file.name}.csv"
+  (header, rest) = Fs.files[path].cut('\n')
+  rows = rest else panic("it has a header")
+  Fs.files[path] = if @is_first {
+    concat([header, "\n", line, rows])
+  } else {
+    concat([header, "\n", rows, line])
+  }
+}
+
+test "a row is left out just when its times show it isn't needed" (records: Records, stray: Stray) {
+  _ = records.write()
+  var questions: List<List<Period>> = [periods_in(april), periods_in(may)]
+  for n in 0..half_hour_count { questions.push([period_at(n)]) }
+  without = questions.map(asked => read_for(asked))
+  stray.write()
+
+  is_blank = stray.cells().all(text => text.is_empty())
+  for i, asked in questions {
+    if is_blank or (stray.half_hours() is some(own) and not own.any(start => asked.has(start))) {
+      expect read_for(asked) == without[i]
+      continue
+    }
+
+    // Any other row has to be refused, or else kept.
+    read = read_for(asked) catch BadFile(bad) {
+      expect bad.name == "{stray.file.name}.csv"
+      continue
+    }
+
+    expect stray.half_hours() is not none and read != without[i]
   }
 }
 
