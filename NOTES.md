@@ -8,10 +8,7 @@
    covered the whole shortage, still gets a share, although it only made a surplus. So rule 6 holds
    for the batteries together, and not for each. The alternative is to credit each with the penalty
    without it, less the real one, but those credits can add up to more than was saved.
-2. Should a malformed row about another month, such as next month's reading with a blank kwh, stop a
-   statement? Today it does. The alternative is to skip a row once its time shows that it isn't
-   needed.
-3. Does rule 3 cover an owner's other sites? If one is 5 kWh over and another 5 short, the owner
+2. Does rule 3 cover an owner's other sites? If one is 5 kWh over and another 5 short, the owner
    pays nothing. If an order holds the first to its promise, the second pays for its shortage. A
    meter can't show the surplus that was lost, so excusing it would need an estimate of each site's
    output.
@@ -29,6 +26,8 @@
    it never falls on another owner.
 6. Only a battery that helped is rewarded, and never with more than the penalty that it saved.
 7. A partial order excuses only the part of the promise above its limit.
+8. A row that's left out never changes an answer, whatever its other cells hold.
+9. A row that's needed, or whose time can't be read, is never skipped in silence.
 
 ## Other rules
 
@@ -56,3 +55,5 @@
 - A site with neither a promise nor a reading takes no part in that half hour. If it has just one of
   them, or the half hour has no prices, nothing is settled. A repeated record is refused too.
 - Shutdown orders may overlap, or be repeated, and then the lowest limit applies.
+- A line whose cells are all empty is a spreadsheet's blank row. It holds no record, and is skipped.
+- A line that isn't UTF-8, or a row of over 1 MiB, isn't valid CSV, so it's refused in any month.

@@ -61,8 +61,7 @@ Build it with `stet build`, and try it on the example:
     Aggregator's share     -67
     Owners' payments     1,340
 
-The folder holds six CSV files, each with a header. Rows about other months are left out, but
-they still have to be well formed.
+The folder holds six CSV files, each with a header.
 
 | File | Columns | |
 |-|-|-|
@@ -77,6 +76,14 @@ Times are in Japan, on the hour or half hour. Energy has up to three decimal pla
 percentages up to two. "Misses caused" and "Misses softened" count each of an owner's sites once for
 each half hour. The command exits with 1 if the records are wrong or incomplete, with 2 for a wrong
 command line or a file that can't be read, and with 3 if its output was lost.
+
+A month can be closed while the next one's rows are still coming in. A row of prices, promises or
+readings is left out, whatever its other cells hold, if its start is a valid half hour that wasn't
+asked for. For `explain`, that's any half hour but the one. An order is left out if both its times
+are valid, it ends after it starts, and it covers no half hour that was asked for. Every other fault
+is refused: a bad cell in a row that's needed, a time that isn't valid, an order that doesn't end
+after it starts, a line that isn't valid CSV or has the wrong number of cells, a missing column, and
+anything wrong in the contracts or sites.
 
 A full month of 10,000 sites, which is 1 GB of CSV, takes about 10 seconds and 2 GB of memory. Each
 half hour looks through all of a site's orders, so with a separate order for every site and half

@@ -33,8 +33,37 @@ pub BadFile is Shown {
   fn text(self) -> Text { "{@name}: {@reason}" }
 }
 
-// Calls `add` with each row. The readings can run to gigabytes, so it reads a line at a time.
-fn each_row<Row: Csv + Owned>(folder: Path, name: Str, add: fn(Row) fails Problem) {
+// The half hours that were asked for, up to and including `last`.
+data Span { first: Period, last: Period } where first <= last
+
+// A time that can't be read is none, and its row is kept so that it will be refused.
+fn Span.leaves_out(self, start: Period?) -> Bool {
+  start is some(period) and not (@first <= period <= @last)
+}
+
+// An order that doesn't end after it starts is kept to be refused too, since its times are wrong.
+fn Span.leaves_out_order(self, from: Period?, until: Period?) -> Bool {
+  (some(start), some(end)) = (from, until) else return false
+  start < end and (end <= @first or @last < start)
+}
+
+// Which of a file's rows are needed.
+type Needed = all | starting_in(Span) | orders_during(Span)
+
+// Looks only at the current row's times, since its other cells may not be filled in yet.
+fn Needed.leaves_out(self, rows: csv.LineReader) -> Bool {
+  match self {
+    :all => false
+    :starting_in(span) => span.leaves_out(time_in(rows, "start"))
+    :orders_during(span) => span.leaves_out_order(time_in(rows, "from"), time_in(rows, "until"))
+  }
+}
+
+fn time_in(rows: csv.LineReader, column: Str) -> Period? { Period.parse(try rows.get(column)) }
+
+// Calls `add` with each well-formed row, and refuses any other that's needed. The readings can run
+// to gigabytes, so it reads a line at a time, and only reads a time twice if its row is malformed.
+fn each_row<Row: Csv + Owned>(folder: Path, name: Str, needed: Needed, add: fn(Row) fails Problem) {
   var rows = csv.named_line_reader(',')
   io.reader("{folder}/{name}").each_line(line => {
     match rows.add_line(line) {
@@ -43,6 +72,8 @@ fn each_row<Row: Csv + Owned>(folder: Path, name: Str, add: fn(Row) fails Proble
       :row => {
         if rows.row.all(cell => cell.is_empty()) { return }  // A spreadsheet's blank row.
         row = rows.decode<Row>() catch e {
+          // A missing column is the file's fault, so it's refused at any row.
+          if rows.names.has(e.column) and needed.leaves_out(rows) { return }
           fail invalid_line(name, e.line, "{e.column}: {e.message}")
         }
 
@@ -66,37 +97,36 @@ fn invalid_line(name: Str, line: Int, reason: Str) -> BadFile {
 }
 
 // Leaves out the records that aren't about any period from `first` to `last`, so the files may hold
-// other months, and sites that have since left the pool.
+// months that aren't finished, and sites that have since left the pool.
 pub fn read_pool(folder: Path, first: Period, last: Period) -> Pool {
+  asked = Span { first, last }
   var loaded = Pool.new()
-  each_row<ContractRow>(folder, "contracts.csv", row => {
+  each_row<ContractRow>(folder, "contracts.csv", :all, row => {
     ContractRow { owner, fee_percent, battery_percent, penalty_cap } = row
     loaded.add_contract(Contract { owner, fee_percent, battery_percent, penalty_cap })
   })
 
-  each_row<SiteRow>(folder, "sites.csv", row => loaded.add_site(row.site, row.owner))
+  each_row<SiteRow>(folder, "sites.csv", :all, row => loaded.add_site(row.site, row.owner))
 
-  each_row<PricesRow>(folder, "prices.csv", row => {
+  each_row<PricesRow>(folder, "prices.csv", :starting_in(asked), row => {
     PricesRow { start, energy, shortage, surplus } = row
-    if first <= start <= last {
+    if not asked.leaves_out(start) {
       loaded.add_prices(start, Prices { energy, shortage, surplus })
     }
   })
 
-  each_row<PromiseRow>(folder, "promises.csv", row => {
-    if first <= row.start <= last { loaded.add_promise(row.site, row.start, row.kwh) }
+  each_row<PromiseRow>(folder, "promises.csv", :starting_in(asked), row => {
+    if not asked.leaves_out(row.start) { loaded.add_promise(row.site, row.start, row.kwh) }
   })
 
-  each_row<ReadingRow>(folder, "readings.csv", row => {
+  each_row<ReadingRow>(folder, "readings.csv", :starting_in(asked), row => {
     reading = Reading { metered: row.kwh, battery: row.battery_kwh else 0 }
-    if first <= row.start <= last { loaded.add_reading(row.site, row.start, reading) }
+    if not asked.leaves_out(row.start) { loaded.add_reading(row.site, row.start, reading) }
   })
 
-  each_row<ShutdownRow>(folder, "shutdowns.csv", row => {
-    // An order that ends before it starts is passed on to be refused, since its dates are wrong.
-    is_outside = row.from < row.until and (row.until <= first or last < row.from)
+  each_row<ShutdownRow>(folder, "shutdowns.csv", :orders_during(asked), row => {
     shutdown = Shutdown { from: row.from, until: row.until, limit: row.limit_kwh }
-    if not is_outside { loaded.add_shutdown(row.site, shutdown) }
+    if not asked.leaves_out_order(row.from, row.until) { loaded.add_shutdown(row.site, shutdown) }
   })
 
   loaded
