@@ -163,13 +163,19 @@ Proved of each month's statement:
 - An owner's fee and reward are their own contract's percentages, rounded down, of their sales, if
   those are positive, and of their own batteries' credits.
 
+Proved of the command's choice of rows, once it has read their times:
+- It chooses to leave out a row just when its start is valid and wasn't asked for, and an order just
+  when its times are valid, it ends after it starts, and it covers no half hour that was asked for.
+
 Where the proofs stop:
 - Who gets a spare yen, or a spare ¥0.00001, is only tested, and so is the reason that a refusal
   gives. Statements and breakdowns are compared with a plain model, on generated pools that have
   absent sites, long and overlapping orders, lost records and half hours in other months.
-- The command is only tested, with examples, generated files, reads that fail and a full month of
-  1,000 sites. That covers reading the files, leaving out other months' rows, printing and exit
-  codes. Reading a time from text is only tested too, in the command and the library.
+- The rest of the command is only tested, with examples, generated files, reads that fail and a full
+  month of 1,000 sites. That covers reading the files, printing and exit codes. So it's only tested
+  that a row that's left out changes no answer, and that no other is skipped, with generated rows
+  that may hold anything. Reading a time from text is only tested too, in the command and the
+  library.
 - The proofs are about calls that return. Overflow is checked at run time, where it would stop the
   program. That the size limit keeps a month from overflowing is only tested.
 - They rely on the claims of Stet's own libraries, such as those for dates and for splitting money.

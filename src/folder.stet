@@ -36,13 +36,28 @@ pub BadFile is Shown {
 // The half hours that were asked for, up to and including `last`.
 data Span { first: Period, last: Period } where first <= last
 
+spec fn Span.has(self, period: Period) -> Bool { @first.number <= period.number <= @last.number }
+
 // A time that can't be read is none, and its row is kept so that it will be refused.
 fn Span.leaves_out(self, start: Period?) -> Bool {
+  claim result == (start is some(period) and not @has(period))
+
   start is some(period) and not (@first <= period <= @last)
 }
 
 // An order that doesn't end after it starts is kept to be refused too, since its times are wrong.
 fn Span.leaves_out_order(self, from: Period?, until: Period?) -> Bool {
+  // An order is never lost if its times are wrong, or it covers a half hour that was asked for.
+  claim if result { from is some(start) and until is some(end) and start < end }
+  claim if result and from is some(start) and until is some(end) {
+    every period: Period { not (@has(period) and start <= period < end) }
+  }
+
+  // Any other is left out.
+  claim if not result and from is some(start) and until is some(end) and start < end {
+    any period: Period { @has(period) and start <= period < end }
+  }
+
   (some(start), some(end)) = (from, until) else return false
   start < end and (end <= @first or @last < start)
 }
