@@ -2,29 +2,22 @@
 
 ## Open questions about the spec
 
-1. Should a battery's credit depend on other batteries? Today they share one net saving. A battery
-   that covers 5 kWh of a 12 kWh shortage is credited ¥150 at ¥30 a kWh, but nothing if another
-   owner's battery made that shortage by charging. And one that adds 1 kWh, after another has
-   covered the whole shortage, still gets a share, although it only made a surplus. So rule 6 holds
-   for the batteries together, and not for each. The alternative is to credit each with the penalty
-   without it, less the real one, but those credits can add up to more than was saved.
-2. Does rule 3 cover an owner's other sites? If one is 5 kWh over and another 5 short, the owner
-   pays nothing. If an order holds the first to its promise, the second pays for its shortage. A
-   meter can't show the surplus that was lost, so excusing it would need an estimate of each site's
-   output.
+None.
 
 ## Rules that must always hold
 
 1. The owners' payments and the aggregator's share add up to the net settlement, to the yen.
 2. A site whose error reduced the pool's miss pays no penalty for that half hour. Direction
    decides: a site that overshoots, and turns a shortage into a surplus, pays for that surplus.
-3. Output lost by obeying a shutdown order never counts against its owner. A site that sends all it
-   can within an order never has a larger error than without the order, nor one in the other
-   direction.
+3. Output that a site loses by obeying a shutdown order never counts against it. A site that sends
+   all it can within an order never has a larger error than without the order, nor one in the other
+   direction. An order excuses only its own site, so it can remove a surplus that would have offset
+   another site's shortage, even the same owner's.
 4. Those who caused a miss pay the grid's penalty and no more, in proportion to their errors.
 5. No owner pays more in penalties in a month than their cap. The aggregator absorbs the rest, and
    it never falls on another owner.
-6. Only a battery that helped is rewarded, and never with more than the penalty that it saved.
+6. Batteries are rewarded only if they helped together. They share one net saving, so the aggregator
+   never pays for more than they saved together.
 7. A partial order excuses only the part of the promise above its limit.
 8. A row that's left out never changes an answer, whatever its other cells hold.
 9. A row that's needed, or whose time can't be read, is never skipped in silence.
@@ -34,7 +27,7 @@
 - The grid buys all metered energy at the half hour's price, and charges one price per kWh for a
   shortage and another for a surplus. It rounds the month's sales and penalty each down to the yen.
 - The aggregator funds battery rewards out of its share. Each contract gives the owner a percentage
-  of the penalty that their batteries saved, even on a miss by another of that owner's sites.
+  of their batteries' share of the saving, even on a miss by another of that owner's sites.
 - The grid waives just what's excused, so the pool's promise is lowered along with the site's.
 - What a site sends beyond an order's limit, or beyond its promise, is a surplus.
 - Under a full stop, energy that a site draws is excused too, so the excuse can exceed its promise.

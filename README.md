@@ -19,8 +19,22 @@ by the difference. If a site can only obey an order by switching off, record it 
 
 A battery counts only for the part of its site's error that it made, which `explain` shows as "By
 battery". That column doesn't show what a battery did to make up for its own panels, or anything
-that it did while its site broke an order. The saving is worked out for all the batteries together,
-so one that makes the miss worse lowers the others' credit.
+that it did while its site broke an order.
+
+## Limits of the rules
+
+- Batteries share one net saving, so that the aggregator never pays for more than they saved
+  together. So one that makes the miss worse lowers the others' credit, and one that softens a
+  shortage gets nothing if another owner's battery made all of that shortage by charging. One that
+  wasn't needed, since another had covered the whole shortage, can still get a share.
+- An order excuses only its own site. It can remove a surplus that would have offset another site's
+  shortage, even the same owner's. If one site is 5 kWh over and another 5 short, nobody pays. If an
+  order holds the first to its promise, the second pays for its 5 kWh.
+- Direction decides who pays. A site that's 12 kWh over, when the rest are 10 short, pays for the
+  pool's 2 kWh surplus, although it made the miss smaller.
+- Readings can't show whether a promise was honest. An owner who promises at one site, and delivers
+  from a battery at another, earns a reward at the aggregator's cost. The contract's battery
+  percentage is the only guard.
 
 ## The command
 

@@ -47,6 +47,34 @@ test "a shutdown includes its start but not its end, and the strictest order app
   expect pool.statement(april).owners[0].excused == 3 + 5 + 3
 }
 
+test "an order can remove the surplus that offset the same owner's shortage" {
+  var pool = pool_of(["a"])
+  pool.add_site("a2", "a")
+  pool.add_output("a2", noon(), 10, 5)
+  var ordered = copy pool
+
+  pool.add_output("a", noon(), 10, 15)
+  expect pool.statement(april).owners[0].earnings.penalty == 0
+
+  ordered.add_shutdown("a", Shutdown { from: noon(), until: at("04-10T12:30"), limit: 10 })
+  ordered.add_output("a", noon(), 10, 10)
+  expect ordered.statement(april).owners[0].earnings.penalty == 150
+}
+
+test "only the battery percentage limits the reward for delivering a promise from another site" {
+  (battery_percent, reward): (contract.Percent, units.Yen) = each((50, 150), (0, 0))
+  var pool = Pool.new()
+  pool.add_contract(Contract { ..terms("a"), battery_percent })
+  for site in ["roof", "battery"] { pool.add_site(site, "a") }
+  pool.add_output("roof", noon(), 10, 0)
+  pool.add_promise("battery", noon(), 0)
+  pool.add_reading("battery", noon(), Reading { metered: 10, battery: 10 })
+
+  statement = pool.statement(april)
+  expect (statement.penalty, statement.owners[0].earnings.battery_reward) == (0, reward)
+  expect statement.aggregator.share == -reward
+}
+
 test "a spare yen goes to the same owner, whoever was added first" {
   var pool = pool_of(each(["a", "b"], ["b", "a"]))
   for site in ["a", "b"] { pool.add_output(site, noon(), 0.05, 0.05) }
