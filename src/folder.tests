@@ -164,7 +164,9 @@ fn Stray.write(self) {
   }
 }
 
-test "a row is left out just when its times show it isn't needed" (records: Records, stray: Stray) {
+test "a row is left out just when its times show it isn't needed" (records: Records, drawn: Stray) {
+  // Few orders have good times and a bad limit, so each row is tried in every file.
+  stray = Stray { ..drawn, file: each(Dated.all) }
   _ = records.write()
   var questions: List<List<Period>> = [periods_in(april), periods_in(may)]
   for n in 0..half_hour_count { questions.push([period_at(n)]) }
