@@ -21,6 +21,11 @@ None.
 7. A partial order excuses only the part of the promise above its limit.
 8. A row that's left out never changes an answer, whatever its other cells hold.
 9. A row that's needed, or whose time can't be read, is never skipped in silence.
+10. An estimate never adds to a miss or offsets one. Everyone's penalties and battery rewards are
+    what they'd be if that site had taken no part in that half hour.
+11. A real reading is never replaced, and no estimate goes unlisted.
+12. However often a month is corrected, its first payment and corrections add up to the latest
+    statement, to the yen, for each owner and the aggregator.
 
 ## Other rules
 
@@ -46,7 +51,19 @@ None.
 - A cap limits an owner's penalties for the calendar month, over all their sites, before any reward.
 - A payment, or the aggregator's share, can be negative. Nothing is carried to the next month.
 - A site with neither a promise nor a reading takes no part in that half hour. If it has just one of
-  them, or the half hour has no prices, nothing is settled. A repeated record is refused too.
+  them, or the half hour has no prices, nothing is settled, except that a missing reading is
+  estimated on request. A repeated record is refused too.
+- An estimate is the site's promise, or the lowest limit in force if that's less, with nothing from
+  its battery. It's settled like any reading, so it needs prices, counts toward the size limit, and
+  can be negative. A half hour that's all estimates counts in the statement's title.
+- With estimates, a reading whose two figures are both empty is missing. Its row is refused if its
+  site is unknown, or has no promise or another row for that half hour.
+- With estimates, a month without one real reading is refused as having no readings, even if it
+  lacks prices too. The library refuses it as the command does.
+- A run of estimates ends at a real reading, a half hour with no promise, or the end of the month.
+  An estimate of 0 kWh is listed like any other.
+- A correction is today's statement less the paid one, each settled as a whole month under its own
+  contracts. The paid one is always settled with estimates. Owners are matched by their exact names.
 - Shutdown orders may overlap, or be repeated, and then the lowest limit applies.
 - A line whose cells are all empty is a spreadsheet's blank row. It holds no record, and is skipped.
 - A line that isn't UTF-8, or a row of over 1 MiB, isn't valid CSV, so it's refused in any month.
