@@ -18,11 +18,18 @@ pub data Output {
   metered: Kwh,
   battery: Kwh = 0,      // The part of `metered` that came from its battery. Charging is negative.
   limit: Limit? = none,  // The most that a shutdown order let it send, if it was under one.
+  is_estimate: Bool = false,
+} where not is_estimate or (metered == min(promised, limit else promised) and battery == 0)
+
+// Stands in for a missing reading. The site is taken to have sent all that it promised and was
+// allowed to.
+pub fn Output.estimate(promised: Kwh, limit: Limit?) -> Output {
+  Output { promised, metered: min(promised, limit else promised), limit, is_estimate: true }
 }
 
 // What a site's error did to the pool's miss. `offset` is an error in a half hour when the pool as
 // a whole didn't miss.
-pub type Role = on_target | offset | caused | softened
+pub type Role = on_target | offset | caused | softened | estimated
 
 // One site's part of a half hour. An error is negative if the site was short.
 pub data Share {
@@ -59,7 +66,7 @@ pub type HalfHour {
 
 spec fn has_true_role(share: Share, miss: Kwh) -> Bool {
   match share.role {
-    :on_target => share.error == 0
+    :on_target | :estimated => share.error == 0
     :offset => share.error != 0 and miss == 0
     :caused => is_same_direction(share.error.units, miss.units)
     :softened => is_same_direction(-share.error.units, miss.units)
@@ -116,7 +123,8 @@ fn Output.error_by_battery(self) -> Kwh {
 pub proof fn obeying_never_adds_to_an_error(obeyed: Output, limit: Limit, available: Kwh) {
   require obeyed.limit == limit and obeyed.metered <= min(limit, available)
 
-  spec without_order = Output { ..obeyed, metered: available, limit: none }.error()
+  spec without_order =
+    Output { ..obeyed, metered: available, limit: none, is_estimate: false }.error()
 
   // If it sent all that it could, its error is no larger, and isn't in the other direction.
   claim if obeyed.metered == min(limit, available) {
@@ -263,6 +271,16 @@ pub fn settle(outputs: [Output], prices: Prices) -> HalfHour fails TooLarge {
     }
   }
 
+  // An estimate is shown as one. It has no part in the miss, the penalty or the batteries' saving.
+  claim if succeeds {
+    every i, share in result.shares {
+      (share.role is :estimated) == outputs[i].is_estimate
+        and if outputs[i].is_estimate {
+          share.error == 0 and share.by_battery == 0 and share.penalty == 0 and share.saved == 0
+        }
+    }
+  }
+
   // Surpluses offset shortages, and the grid charges only for what's left.
   claim if succeeds { result.miss == result.shares.sum(share => share.error) }
   claim if succeeds {
@@ -359,7 +377,7 @@ pub fn settle(outputs: [Output], prices: Prices) -> HalfHour fails TooLarge {
     error: errors[i],
     excused: outputs[i].promised - outputs[i].target(),
     by_battery: by_battery[i],
-    role: role_of(errors[i], miss),
+    role: if outputs[i].is_estimate { :estimated } else { role_of(errors[i], miss) },
     sales: value_of(outputs[i].metered, prices.energy),
     penalty: penalties[i],
     saved: savings[i],

@@ -105,6 +105,22 @@ test "the unaided miss leaves in a battery that only kept its own site's promise
   expect settle([with_battery(10, 10, 5)], prices).unaided_miss == 0
 }
 
+test "an estimate is the promise, or the limit if that's less, and makes no error" {
+  (promised, limit, sent): (Kwh, Limit?, Kwh) =
+    each((40, none, 40), (40, 50, 40), (40, 25, 25), (40, 0, 0), (-2, none, -2), (-2, 0, -2))
+  estimate = Output.estimate(promised, limit)
+  expect (estimate.metered, estimate.battery) == (sent, 0)
+  expect settle([estimate, site(5, each(0, 5, 9))], prices).shares[0] == Share {
+    error: 0,
+    excused: promised - sent,
+    by_battery: 0,
+    role: :estimated,
+    sales: value_of(sent, 10),
+    penalty: 0,
+    saved: 0,
+  }
+}
+
 test "a half hour with no sites is empty" { expect settle([], prices).penalty == 0 }
 
 test "a half hour may be worth up to ten billion yen" {

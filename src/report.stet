@@ -67,6 +67,7 @@ table role_text(role: Role) -> Str {
   :offset    => "offset"
   :caused    => "caused"
   :softened  => "softened"
+  :estimated => "estimated"
 }
 
 fn miss_text(miss: Kwh) -> Text {
