@@ -23,12 +23,14 @@ type Length = Int where 1 <= it <= 6
 data Row { promised: Steps, metered: Steps, battery: Steps, limit: u8? }
 
 // The sites in `absent` have neither a promise nor a reading, though they may be under an order.
+// Any others in `unread` have just a promise, if the world is settled with estimates.
 data Slot {
   price: i16,
   shortage: Rate,
   surplus: Rate,
   rows: [Row; site_count],
   absent: List<SiteNumber>,
+  unread: List<SiteNumber>,
 }
 
 data Terms { fee: BasisPoints, reward: BasisPoints, cap: u8? }
@@ -43,6 +45,7 @@ data World {
   start: Start,
   slots: List<Slot>,
   orders: List<Order>,
+  estimate: Bool,
 }
 
 fn wh(steps: Int) -> Int { steps * 337 }
@@ -52,8 +55,19 @@ fn limit_wh(limit: u8) -> Int { wh(Int(limit) % 6) }
 // An order's first slot. It may start before all of them.
 fn World.first_slot(self, order: Order) -> Int { Int(order.from) % (@slots.size + 2) - 2 }
 
+fn World.is_estimated(self, n: Int, site: SiteNumber) -> Bool {
+  @estimate and @slots[n].unread.has(site) and not @slots[n].absent.has(site)
+}
+
 // A site that took part in a half hour, in Wh.
-data Part { site: SiteNumber, promised: Int, metered: Int, battery: Int, limit: Int? }
+data Part {
+  site: SiteNumber,
+  promised: Int,
+  metered: Int,
+  battery: Int,
+  limit: Int?,
+  is_estimate: Bool,
+}
 
 fn World.parts(self, n: Int) -> List<Part> {
   var parts = List<Part>()
@@ -67,12 +81,19 @@ fn World.parts(self, n: Int) -> List<Part> {
       }
     }
 
+    is_estimate = @is_estimated(n, site)
+    var allowed = wh(row.promised)
+    for limit in limits {
+      if limit < allowed { allowed = limit }
+    }
+
     parts.push(Part {
       site,
       promised: wh(row.promised),
-      metered: wh(row.metered),
-      battery: wh(row.battery),
+      metered: if is_estimate { allowed } else { wh(row.metered) },
+      battery: if is_estimate { 0 } else { wh(row.battery) },
       limit: limits.min(),
+      is_estimate,
     })
   }
 
@@ -95,6 +116,7 @@ fn Part.by_battery(self) -> Int {
 }
 
 fn Part.role(self, miss: Int) -> Role {
+  if @is_estimate { return :estimated }
   if @error() * miss > 0 { return :caused }
   if @error() * miss < 0 { return :softened }
   if @error() == 0 { :on_target } else { :offset }
@@ -275,7 +297,7 @@ fn World.pool(self, lost: [Problem] = []) -> Pool {
         pool.add_promise(name, start, Kwh.units(wh(row.promised)))
       }
 
-      if not lost.has(:missing_reading(name, start)) {
+      if not lost.has(:missing_reading(name, start)) and not @is_estimated(n, site) {
         pool.add_reading(name, start, Reading {
           metered: Kwh.units(wh(row.metered)),
           battery: Kwh.units(wh(row.battery)),
@@ -287,8 +309,21 @@ fn World.pool(self, lost: [Problem] = []) -> Pool {
   pool
 }
 
+// Whether May would be paid on estimates alone.
+fn World.is_unread(self) -> Bool {
+  for n in 0..@slots.size {
+    if @is_in_may(n) and @parts(n).any(part => not part.is_estimate) { return false }
+  }
+
+  @estimate
+}
+
 test "a statement matches the model" (world: World) {
-  expect world.pool().statement(may) == world.statement()
+  if world.is_unread() {
+    expect world.pool().statement(may, estimate: true) fails :no_readings(month) and month == may
+  } else {
+    expect world.pool().statement(may, world.estimate) == world.statement()
+  }
 }
 
 fn Part.output(self) -> Output {
@@ -297,6 +332,7 @@ fn Part.output(self) -> Output {
     metered: Kwh.units(@metered),
     battery: Kwh.units(@battery),
     limit: if @limit is some(limit) { Kwh.units(limit) } else { none },
+    is_estimate: @is_estimate,
   }
 }
 
@@ -304,7 +340,7 @@ test "each breakdown matches the model" (world: World) {
   pool = world.pool()
   for n, slot in world.slots {
     parts = world.parts(n)
-    found = pool.breakdown(world.period(n))
+    found = pool.breakdown(world.period(n), world.estimate)
     expect (found is none) == parts.is_empty()
     breakdown = found else continue
     expect breakdown.sites == parts.map(part => "site {part.site}")
@@ -324,7 +360,8 @@ test "each breakdown matches the model" (world: World) {
 
 type Loss = prices | promise(SiteNumber) | reading(SiteNumber)
 
-test "a lost record stops just what needs it, and is named" (world: World, at: u8, loss: Loss) {
+test "a lost record stops just what needs it, and is named" (drawn: World, at: u8, loss: Loss) {
+  world = World { ..drawn, estimate: false }
   if world.slots.is_empty() { return }
   n = Int(at) % world.slots.size
   start = world.period(n)
@@ -352,4 +389,53 @@ test "a lost record stops just what needs it, and is named" (world: World, at: u
       expect pool.breakdown(period) == whole.breakdown(period)
     }
   }
+}
+
+test "estimates don't make up for a lost promise or lost prices" (drawn: World, at: u8) {
+  world = World { ..drawn, estimate: true }
+  if world.slots.is_empty() { return }
+  n = Int(at) % world.slots.size
+  start = world.period(n)
+  for part in world.parts(n) {
+    lost: Problem = if part.is_estimate {
+      :missing_prices(start)
+    } else {
+      :missing_promise("site {part.site}", start)
+    }
+
+    pool = world.pool([lost])
+    expect pool.breakdown(start, estimate: true) fails problem and problem == lost
+    if world.is_in_may(n) and not world.is_unread() {
+      expect pool.statement(may, estimate: true) fails problem and problem == lost
+    }
+  }
+}
+
+// All of an owner's line that comes of the pool's misses.
+fn blame_and_credit(line: OwnerStatement) -> (Yen, Yen, Yen, Int, Int) {
+  Earnings { penalty, absorbed, battery_reward, .. } = line.earnings
+  (penalty, absorbed, battery_reward, line.misses_caused, line.misses_softened)
+}
+
+test "penalties and rewards are as if an estimated site had taken no part" (drawn: World) {
+  world = World { ..drawn, estimate: true }
+  var without = World { ..drawn, estimate: false }
+  for edit slot in without.slots { slot.absent.extend(slot.unread) }
+  (estimated, absent) = (world.pool(), without.pool())
+
+  for n in 0..world.slots.size {
+    shares = estimated.breakdown(world.period(n), estimate: true)?.half_hour.shares else []
+    expect shares.filter(share => share.role is not :estimated)
+      == (absent.breakdown(world.period(n))?.half_hour.shares else [])
+  }
+
+  if world.is_unread() { return }
+  expect estimated.statement(may, estimate: true).owners.map(blame_and_credit)
+    == absent.statement(may).owners.map(blame_and_credit)
+}
+
+test "estimates change nothing in a month that has all its readings" (drawn: World) {
+  pool = World { ..drawn, estimate: false }.pool()
+  statement = pool.statement(may)
+  if statement.half_hours > 0 { expect pool.statement(may, estimate: true) == statement }
 }

@@ -1,6 +1,7 @@
 // The library's front door. Give a Pool its contracts, then its sites, and then its prices,
 // promises, readings and shutdowns in any order. Then ask for a month's statement, or for the
-// breakdown of one half hour. A call that fails leaves the pool as it was.
+// breakdown of one half hour. With `estimate: true`, they estimate a missing reading in place of
+// refusing it. A call that fails leaves the pool as it was.
 
 pub module
 
@@ -51,6 +52,7 @@ pub type Problem =
   | missing_prices(Period)
   | missing_promise(site: Text, Period)
   | missing_reading(site: Text, Period)
+  | no_readings(time.YearMonth)
   | too_large(Period)
 
 pub Problem is Shown {
@@ -67,6 +69,7 @@ pub Problem is Shown {
       :missing_prices(period) => "{period} has no prices"
       :missing_promise(site, period) => "\"{site}\" has a reading for {period}, but no promise"
       :missing_reading(site, period) => "\"{site}\" has a promise for {period}, but no reading"
+      :no_readings(month) => "there are no readings for {month}"
       :too_large(period) => "the energy in {period} is worth over ten billion yen"
     }
   }
@@ -211,11 +214,13 @@ fn Site.limit_in(self, period: Period) -> Limit? {
 type Member { name: Text, site: read Site, account: Size }
 
 // Returns none if the site took no part in the period. A gap in just one of its records is refused,
-// since taking it for 0 would charge the owner for someone else's lost data.
-fn Member.output_in(self, period: Period) -> Output? {
+// unless it's to be estimated, since taking it for 0 would charge the owner for someone else's lost
+// data.
+fn Member.output_in(self, period: Period, estimate: Bool) -> Output? {
   match (@site.promises.get(period), @site.readings.get(period)) {
     (none, none) => none
     (none, some(_)) => fail Problem.missing_promise(@name, period)
+    (some(promised), none) if estimate => Output.estimate(promised, @site.limit_in(period))
     (some(_), none) => fail Problem.missing_reading(@name, period)
     (some(promised), some(reading)) => Output {
       promised,
@@ -261,35 +266,40 @@ fn Pool.members(self) -> List<Member> {
 // The members that took part in a half hour, by their places in the list, and what each one sent.
 data Turnout { places: List<Size>, outputs: List<Output> }
 
-fn Pool.turnout(self, members: [Member], period: Period) -> Turnout {
+fn Pool.turnout(self, members: [Member], period: Period, estimate: Bool) -> Turnout {
   proved require @has_members(members)
-  claim fails == @has_gap(period)
+  claim fails == @has_gap(period, estimate)
   claim if succeeds {
-    result.outputs == @outputs_in(period)
+    result.outputs == @outputs_in(period, estimate)
       and result.places.size == result.outputs.size
-      and @sites_in(period).size == result.places.size
+      and @sites_in(period, estimate).size == result.places.size
   }
 
   claim if succeeds {
     every i, place in result.places {
-      place < members.size and members[place].name == @sites_in(period)[i]
+      place < members.size and members[place].name == @sites_in(period, estimate)[i]
     }
   }
 
   var places = List<Size>(), outputs = List<Output>()
   for place, member in members {
-    spec names = @site_names()[..place].filter(name => @output_of(name, period) is not none)
+    spec names =
+      @site_names()[..place].filter(name => @output_of(name, period, estimate) is not none)
 
-    invariant outputs == @site_names()[..place].filter_map(name => @output_of(name, period))
+    invariant outputs
+      == @site_names()[..place].filter_map(name => @output_of(name, period, estimate))
     invariant places.size == outputs.size and places.size == names.size
     invariant every i, earlier in places { earlier < place and members[earlier].name == names[i] }
-    invariant every earlier in 0..place { not members[earlier].site.has_gap(period) }
+    invariant every earlier in 0..place { not members[earlier].site.has_gap(period, estimate) }
 
-    outputs.push(member.output_in(period) else continue)
+    outputs.push(member.output_in(period, estimate) else continue)
     places.push(place)
   }
 
-  prove every name, site in @sites { not site.has_gap(period) } by { prove @site_names().has(name) }
+  prove every name, site in @sites { not site.has_gap(period, estimate) } by {
+    prove @site_names().has(name)
+  }
+
   Turnout { places, outputs }
 }
 
@@ -299,34 +309,37 @@ fn Pool.settle(self, period: Period, outputs: [Output]) -> HalfHour {
 }
 
 // Settles a half hour, and adds it to the ledger, unless no site took part.
-fn Pool.record(self, edit ledger: Ledger, members: [Member], period: Period) {
+fn Pool.record(self, edit ledger: Ledger, members: [Member], period: Period, estimate: Bool) {
   proved require @has_members(members) and ledger.accounts.size == @owner_names().size
   proved require every member in members { @owner_names().get(member.account) == member.site.owner }
-  claim fails == @is_refused(period)
+  claim fails == @is_refused(period, estimate)
   claim ledger.accounts.size == old ledger.accounts.size
   claim if succeeds {
-    ledger.sales.units == old ledger.sales.units + @sales_in(period)
-      and ledger.penalty.units == old ledger.penalty.units + @penalty_in(period)
+    ledger.sales.units == old ledger.sales.units + @sales_in(period, estimate)
+      and ledger.penalty.units == old ledger.penalty.units + @penalty_in(period, estimate)
       and ledger.half_hours
-        == old ledger.half_hours + if @sites_in(period).size > 0 { 1 } else { 0 }
+        == old ledger.half_hours + if @sites_in(period, estimate).size > 0 { 1 } else { 0 }
   }
 
   claim if succeeds {
     every i, account in ledger.accounts {
-      account.has_added((old ledger.accounts)[i], @shares_owned(@owner_names()[i], period))
+      account.has_added(
+        (old ledger.accounts)[i],
+        @shares_owned(@owner_names()[i], period, estimate),
+      )
     }
   }
 
-  Turnout { places, outputs } = @turnout(members, period)
+  Turnout { places, outputs } = @turnout(members, period, estimate)
   if outputs.is_empty() { return }
   half_hour = @settle(period, outputs)
   accounts = places.map(place => members[place].account)
-  prove @half_hour(period) == half_hour
+  prove @half_hour(period, estimate) == half_hour
   prove is_rising(@owner_names())
-  spec owners = @sites_in(period).map(name => @owner_of(name))
+  spec owners = @sites_in(period, estimate).map(name => @owner_of(name))
   prove every j, account in accounts { @owner_names().get(account) == owners[j] }
   prove every i, owner in @owner_names() {
-    shares_of(i, half_hour.shares, accounts) == @shares_owned(owner, period)
+    shares_of(i, half_hour.shares, accounts) == @shares_owned(owner, period, estimate)
   } by {
     same_shares(half_hour.shares, i, accounts, owner, owners)
   }
@@ -334,19 +347,28 @@ fn Pool.record(self, edit ledger: Ledger, members: [Member], period: Period) {
   ledger.record(half_hour, accounts)
 }
 
-// Lists every owner who has a contract, in order of name.
-pub fn Pool.statement(self, month: time.YearMonth) -> Statement fails Problem {
+fn Pool.has_reading_in(self, periods: [Period]) -> Bool {
+  @sites.any((_, site) => periods.any(period => site.readings.has(period)))
+}
+
+// Lists every owner who has a contract, in order of name. A month is never paid on estimates alone.
+pub fn Pool.statement(self, month: time.YearMonth, estimate: Bool = false) -> Statement
+    fails Problem {
   spec periods = periods_in(month)
 
-  claim fails == periods.any(period => @is_refused(period))
+  claim fails
+    == (periods.any(period => @is_refused(period, estimate)) or (estimate and @is_unread(month)))
   claim if succeeds { result.is_balanced() and result.is_itemized() }
 
   // The totals are those of the month's half hours.
   claim if succeeds {
-    is_rounded_down(result.sales.units, periods.sum(period => @sales_in(period)))
-      and is_rounded_down(result.penalty.units, periods.sum(period => @penalty_in(period)))
+    is_rounded_down(result.sales.units, periods.sum(period => @sales_in(period, estimate)))
+      and is_rounded_down(
+        result.penalty.units,
+        periods.sum(period => @penalty_in(period, estimate)),
+      )
       and result.net_settlement == result.sales - result.penalty
-      and result.half_hours == periods.count(period => @sites_in(period).size > 0)
+      and result.half_hours == periods.count(period => @sites_in(period, estimate).size > 0)
   }
 
   // Each owner's line comes from their own contract and their own sites, and nobody else's.
@@ -354,7 +376,10 @@ pub fn Pool.statement(self, month: time.YearMonth) -> Statement fails Problem {
   claim if succeeds {
     every line in result.owners {
       @contracts.get(line.owner) is some(contract)
-        and line.is_for(contract, periods.flat_map(period => @shares_owned(line.owner, period)))
+        and line.is_for(
+          contract,
+          periods.flat_map(period => @shares_owned(line.owner, period, estimate)),
+        )
     }
   }
 
@@ -367,23 +392,26 @@ pub fn Pool.statement(self, month: time.YearMonth) -> Statement fails Problem {
     }
   }
 
+  if estimate and not @has_reading_in(periods_in(month)) { fail Problem.no_readings(month) }
+
   members = @members()
   contracts = @sorted_contracts()
   var ledger = Ledger.new(contracts)
   for done, period in periods_in(month) {
-    invariant every earlier in periods[..done] { not @is_refused(earlier) }
-    invariant ledger.sales.units == periods[..done].sum(earlier => @sales_in(earlier))
-    invariant ledger.penalty.units == periods[..done].sum(earlier => @penalty_in(earlier))
-    invariant ledger.half_hours == periods[..done].count(earlier => @sites_in(earlier).size > 0)
+    invariant every earlier in periods[..done] { not @is_refused(earlier, estimate) }
+    invariant ledger.sales.units == periods[..done].sum(earlier => @sales_in(earlier, estimate))
+    invariant ledger.penalty.units == periods[..done].sum(earlier => @penalty_in(earlier, estimate))
+    invariant ledger.half_hours
+      == periods[..done].count(earlier => @sites_in(earlier, estimate).size > 0)
     invariant ledger.accounts.size == contracts.size
     invariant every i, account in ledger.accounts {
       account.has_added(
         Account { contract: contracts[i] },
-        periods[..done].flat_map(earlier => @shares_owned(@owner_names()[i], earlier)),
+        periods[..done].flat_map(earlier => @shares_owned(@owner_names()[i], earlier, estimate)),
       )
     }
 
-    @record(edit ledger, members, period)
+    @record(edit ledger, members, period, estimate)
   }
 
   ledger.statement()
@@ -394,23 +422,23 @@ pub fn Pool.statement(self, month: time.YearMonth) -> Statement fails Problem {
 pub data Breakdown { sites: List<Text>, outputs: List<Output>, half_hour: HalfHour }
 
 // Returns none if no site took part.
-pub fn Pool.breakdown(self, period: Period) -> Breakdown? fails Problem {
-  claim fails == @is_refused(period)
-  claim if succeeds { (result is none) == (@sites_in(period).size == 0) }
+pub fn Pool.breakdown(self, period: Period, estimate: Bool = false) -> Breakdown? fails Problem {
+  claim fails == @is_refused(period, estimate)
+  claim if succeeds { (result is none) == (@sites_in(period, estimate).size == 0) }
 
   // It settles the sites' own records, at that half hour's prices.
   claim if succeeds and result is some(breakdown) {
-    breakdown.sites == @sites_in(period)
-      and breakdown.outputs == @outputs_in(period)
+    breakdown.sites == @sites_in(period, estimate)
+      and breakdown.outputs == @outputs_in(period, estimate)
       and @prices.get(period) is some(prices)
       and breakdown.half_hour == settle(breakdown.outputs, prices)
   }
 
   // It's the same half hour that a statement adds up.
-  claim if succeeds { result?.half_hour == @half_hour(period) }
+  claim if succeeds { result?.half_hour == @half_hour(period, estimate) }
 
   members = @members()
-  Turnout { places, outputs } = @turnout(members, period)
+  Turnout { places, outputs } = @turnout(members, period, estimate)
   if outputs.is_empty() { return none }
   half_hour = @settle(period, outputs)
   Breakdown { sites: places.map(place => members[place].name), outputs, half_hour }

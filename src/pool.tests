@@ -123,6 +123,27 @@ test "a month with a gap in its records isn't settled" {
   expect pool.statement(april) fails :too_large(_)
 }
 
+test "a month isn't paid on estimates alone, but its half hours are shown" {
+  var pool = pool_of(["a"])
+  pool.add_output("a", at("03-31T23:30"), 1, 1)
+  pool.add_promise("a", noon(), 3)
+  expect pool.statement(april, estimate: true) fails :no_readings(_)
+  pool.add_prices(noon(), prices)
+  expect pool.statement(april, estimate: true) fails :no_readings(_)
+  expect pool.breakdown(noon(), estimate: true)?.half_hour.sales == 30
+
+  pool.add_output("a", at("04-30T23:30"), 0, 0)
+  statement = pool.statement(april, estimate: true)
+  expect (statement.half_hours, statement.sales) == (2, 30)
+}
+
+test "an estimate counts toward the size limit" {
+  var pool = pool_of(["a", "b"])
+  pool.add_output("a", noon(), 0, 0)
+  pool.add_promise("b", noon(), 200_000_000)
+  expect pool.statement(april, estimate: true) fails :too_large(_)
+}
+
 type Sign = Int where -1 <= it <= 1
 
 data Roof { promised: Sign, metered: Sign, battery: Kwh, is_stopped: Bool }

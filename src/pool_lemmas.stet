@@ -1,14 +1,14 @@
 // Lemmas that the pool's proofs use. Callers rely on none of them.
 part of pool
 
-proof fn blameless_shares(pool: Pool, owner: Text, period: Period) {
-  require pool.is_blameless(owner, period)
-  claim every share in pool.shares_owned(owner, period) {
+proof fn blameless_shares(pool: Pool, owner: Text, period: Period, estimate: Bool) {
+  require pool.is_blameless(owner, period, estimate)
+  claim every share in pool.shares_owned(owner, period, estimate) {
     share.penalty == 0 and share.role is not :caused
   }
 
-  if pool.half_hour(period) is some(settled) {
-    spec owners = pool.sites_in(period).map(name => pool.owner_of(name))
+  if pool.half_hour(period, estimate) is some(settled) {
+    spec owners = pool.sites_in(period, estimate).map(name => pool.owner_of(name))
     prove every i, share in settled.shares {
       if owners.get(i) == owner { share.penalty == 0 and share.role is not :caused }
     }
@@ -23,11 +23,11 @@ proof fn only_own_shares(owner: Text, shares: [Share], owners: [Text]) {
   }
 }
 
-proof fn outputs_match_sites(pool: Pool, period: Period, names: [Text]) {
-  spec present = names.filter(name => pool.output_of(name, period) is not none)
-  spec outputs = names.filter_map(name => pool.output_of(name, period))
+proof fn outputs_match_sites(pool: Pool, period: Period, estimate: Bool, names: [Text]) {
+  spec present = names.filter(name => pool.output_of(name, period, estimate) is not none)
+  spec outputs = names.filter_map(name => pool.output_of(name, period, estimate))
   claim present.size == outputs.size
-    and every i, name in present { pool.output_of(name, period) == outputs[i] }
+    and every i, name in present { pool.output_of(name, period, estimate) == outputs[i] }
 }
 
 proof fn same_shares(

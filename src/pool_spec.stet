@@ -2,17 +2,32 @@
 // they rule out. None of this runs.
 part of pool
 
-// Whether the site has a promise and no reading, or a reading and no promise.
-spec fn Site.has_gap(self, period: Period) -> Bool {
-  @promises.has(period) != @readings.has(period)
+// Whether the site has a reading and no promise, or a promise and no reading or estimate.
+spec fn Site.has_gap(self, period: Period, estimate: Bool) -> Bool {
+  if @readings.has(period) {
+    not @promises.has(period)
+  } else {
+    @promises.has(period) and not estimate
+  }
 }
 
-// A site's own promise and reading, under the lowest of its own orders.
-spec fn Pool.output_of(self, name: Text, period: Period) -> Output? {
+// Whether no site has a real reading in the month.
+spec fn Pool.is_unread(self, month: time.YearMonth) -> Bool {
+  every _, site in @sites {
+    every period in periods_in(month) { not site.readings.has(period) }
+  }
+}
+
+// A site's own promise and reading, or else its estimate, under the lowest of its own orders.
+spec fn Pool.output_of(self, name: Text, period: Period, estimate: Bool) -> Output? {
   site = try @sites.get(name)
   promised = try site.promises.get(period)
-  Reading { metered, battery } = try site.readings.get(period)
-  Output { promised, metered, battery, limit: site.limit_in(period) }
+  limit = site.limit_in(period)
+  if site.readings.get(period) is some(reading) {
+    return Output { promised, metered: reading.metered, battery: reading.battery, limit }
+  }
+
+  if estimate { Output.estimate(promised, limit) } else { none }
 }
 
 spec fn Pool.site_names(self) -> [Text] { @sites.keys().sorted() }
@@ -34,52 +49,57 @@ spec fn is_rising(names: [Text]) -> Bool {
 }
 
 // The sites that took part in a half hour, in order of name.
-spec fn Pool.sites_in(self, period: Period) -> [Text] {
-  @site_names().filter(name => @output_of(name, period) is not none)
+spec fn Pool.sites_in(self, period: Period, estimate: Bool) -> [Text] {
+  @site_names().filter(name => @output_of(name, period, estimate) is not none)
 }
 
-spec fn Pool.outputs_in(self, period: Period) -> [Output] {
-  @site_names().filter_map(name => @output_of(name, period))
+spec fn Pool.outputs_in(self, period: Period, estimate: Bool) -> [Output] {
+  @site_names().filter_map(name => @output_of(name, period, estimate))
 }
 
-spec fn Pool.has_gap(self, period: Period) -> Bool {
-  any _, site in @sites { site.has_gap(period) }
+spec fn Pool.has_gap(self, period: Period, estimate: Bool) -> Bool {
+  any _, site in @sites { site.has_gap(period, estimate) }
 }
 
 // Whether a half hour lacks a record that it needs, or is too large.
-spec fn Pool.is_refused(self, period: Period) -> Bool {
-  if @has_gap(period) { return true }
-  if @outputs_in(period).size == 0 { return false }
+spec fn Pool.is_refused(self, period: Period, estimate: Bool) -> Bool {
+  if @has_gap(period, estimate) { return true }
+  if @outputs_in(period, estimate).size == 0 { return false }
   prices = @prices.get(period) else return true
-  is_too_large(@outputs_in(period), prices)
+  is_too_large(@outputs_in(period, estimate), prices)
 }
 
 // A half hour's settlement, or none if no site took part or it can't be settled.
-spec fn Pool.half_hour(self, period: Period) -> HalfHour? {
-  if @outputs_in(period).size == 0 { return none }
+spec fn Pool.half_hour(self, period: Period, estimate: Bool) -> HalfHour? {
+  if @outputs_in(period, estimate).size == 0 { return none }
   prices = try @prices.get(period)
-  if settle(@outputs_in(period), prices) returns settled { settled } else { none }
+  if settle(@outputs_in(period, estimate), prices) returns settled { settled } else { none }
 }
 
-spec fn Pool.sales_in(self, period: Period) -> Int { @half_hour(period)?.sales.units else 0 }
+spec fn Pool.sales_in(self, period: Period, estimate: Bool) -> Int {
+  @half_hour(period, estimate)?.sales.units else 0
+}
 
-spec fn Pool.penalty_in(self, period: Period) -> Int { @half_hour(period)?.penalty.units else 0 }
+spec fn Pool.penalty_in(self, period: Period, estimate: Bool) -> Int {
+  @half_hour(period, estimate)?.penalty.units else 0
+}
 
 spec fn Pool.owner_names(self) -> [Text] { @contracts.keys().sorted() }
 
 spec fn Pool.owner_of(self, name: Text) -> Text { @sites.get(name)?.owner else "" }
 
 // The shares of one owner's sites in a half hour.
-spec fn Pool.shares_owned(self, owner: Text, period: Period) -> [Share] {
-  settled = @half_hour(period) else return []
-  shares_of(owner, settled.shares, @sites_in(period).map(name => @owner_of(name)))
+spec fn Pool.shares_owned(self, owner: Text, period: Period, estimate: Bool) -> [Share] {
+  settled = @half_hour(period, estimate) else return []
+  shares_of(owner, settled.shares, @sites_in(period, estimate).map(name => @owner_of(name)))
 }
 
 // What an owner would check of a share, straight from the site's records. It doesn't use
 // `output_of`, so that one slip can't change both.
 spec fn Site.is_fairly_judged(self, period: Period, share: Share) -> Bool {
   promised = @promises.get(period) else return false
-  Reading { metered, battery } = @readings.get(period) else return false
+  metered = @readings.get(period)?.metered else min(promised, @limit_in(period) else promised)
+  battery = @readings.get(period)?.battery else 0
   share.error.units == metered.units - promised.units + share.excused.units
     and (share.saved == 0 or battery != 0)
     and (share.excused == 0 or any order in @shutdowns {
@@ -94,10 +114,19 @@ spec fn Site.is_fairly_judged(self, period: Period, share: Share) -> Bool {
     }
 }
 
-// A breakdown has each site that has a reading, and has it once.
-pub proof fn no_site_is_lost_or_repeated(pool: Pool, period: Period, breakdown: Breakdown) {
-  require pool.breakdown(period) returns some(found) and found == breakdown
-  claim every name, site in pool.sites { breakdown.sites.has(name) == site.readings.has(period) }
+// A breakdown has each site that has a reading, or a promise to estimate one from, and has it once.
+pub proof fn no_site_is_lost_or_repeated(
+  pool: Pool,
+  period: Period,
+  estimate: Bool,
+  breakdown: Breakdown,
+) {
+  require pool.breakdown(period, estimate) returns some(found) and found == breakdown
+  claim every name, site in pool.sites {
+    breakdown.sites.has(name)
+      == (site.readings.has(period) or (estimate and site.promises.has(period)))
+  }
+
   claim is_rising(breakdown.sites)
 
   prove is_rising(pool.site_names())
@@ -105,39 +134,51 @@ pub proof fn no_site_is_lost_or_repeated(pool: Pool, period: Period, breakdown: 
 }
 
 // A site is judged by its own records, and protected by its own orders and no others.
-pub proof fn a_site_is_fairly_judged(pool: Pool, period: Period, breakdown: Breakdown, i: Size) {
-  require pool.breakdown(period) returns some(found) and found == breakdown
+pub proof fn a_site_is_fairly_judged(
+  pool: Pool,
+  period: Period,
+  estimate: Bool,
+  breakdown: Breakdown,
+  i: Size,
+) {
+  require pool.breakdown(period, estimate) returns some(found) and found == breakdown
   require i < breakdown.sites.size
   claim pool.sites.get(breakdown.sites[i]) is some(site)
     and site.is_fairly_judged(period, breakdown.half_hour.shares[i])
 
-  outputs_match_sites(pool, period, pool.site_names())
-  prove pool.output_of(breakdown.sites[i], period) == breakdown.outputs[i]
+  outputs_match_sites(pool, period, estimate, pool.site_names())
+  prove pool.output_of(breakdown.sites[i], period, estimate) == breakdown.outputs[i]
 }
 
 // Whether none of the owner's sites caused a half hour's miss.
-spec fn Pool.is_blameless(self, owner: Text, period: Period) -> Bool {
-  settled = @half_hour(period) else return true
-  every i, name in @sites_in(period) {
+spec fn Pool.is_blameless(self, owner: Text, period: Period, estimate: Bool) -> Bool {
+  settled = @half_hour(period, estimate) else return true
+  every i, name in @sites_in(period, estimate) {
     if @sites.get(name)?.owner == owner { settled.shares.get(i)?.role is not some(:caused) }
   }
 }
 
 // Whatever anyone else's sites did, an owner pays no penalty in a month when their own caused no
 // miss.
-pub proof fn nobody_pays_for_another(pool: Pool, month: time.YearMonth, line: OwnerStatement) {
-  require pool.statement(month) returns statement and statement.owners.has(line)
-  require every period in periods_in(month) { pool.is_blameless(line.owner, period) }
+pub proof fn nobody_pays_for_another(
+  pool: Pool,
+  month: time.YearMonth,
+  estimate: Bool,
+  line: OwnerStatement,
+) {
+  require pool.statement(month, estimate) returns statement and statement.owners.has(line)
+  require every period in periods_in(month) { pool.is_blameless(line.owner, period, estimate) }
   claim line.earnings.penalty == 0 and line.misses_caused == 0
 
   prove every period in periods_in(month) {
-    pool.shares_owned(line.owner, period)
+    pool.shares_owned(line.owner, period, estimate)
       .all(share => share.penalty == 0 and share.role is not :caused)
   } by {
-    blameless_shares(pool, line.owner, period)
+    blameless_shares(pool, line.owner, period, estimate)
   }
 
-  spec shares = periods_in(month).flat_map(period => pool.shares_owned(line.owner, period))
+  spec shares =
+    periods_in(month).flat_map(period => pool.shares_owned(line.owner, period, estimate))
   prove every share in shares { share.penalty == 0 and share.role is not :caused }
   prove shares.sum(share => share.penalty.units) == 0
 }
