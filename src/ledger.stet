@@ -1,5 +1,6 @@
 // Adds up a month's half hours for each owner, exactly, and closes the month in whole yen.
 import ./contract { Contract, Earnings }
+import ./estimates { EstimatedRun }
 import ./half_hour { HalfHour, Share }
 import ./shares { is_within_a_yen, round_together }
 import ./units { ExactYen, Kwh, Yen, is_rounded_down, round_down }
@@ -44,6 +45,7 @@ pub data Statement {
   net_settlement: Yen,
   owners: List<OwnerStatement>,
   aggregator: AggregatorStatement,
+  estimates: List<EstimatedRun> = [],  // In order of site, and then of time.
 }
 
 pub fn Ledger.new(contracts: [Contract]) -> Ledger {

@@ -2,6 +2,7 @@
 // and calls none of the library's rules. It counts in Wh, sen per kWh, and 100,000ths of a yen.
 import time
 import ./contract { Contract, Earnings }
+import ./estimates { EstimatedRun }
 import ./half_hour { Output, Prices, Role, Share }
 import ./period { Period }
 import ./pool { AggregatorStatement, OwnerStatement, Pool, Problem, Reading, Shutdown, Statement }
@@ -212,6 +213,33 @@ fn World.period(self, n: Int) -> Period {
   Period { number: Period(may.first_day(), 0).number + @offset(n) }
 }
 
+// What a site is taken to have sent in a slot, or none if that isn't one of May's estimates.
+fn World.estimated_wh(self, n: Int, site: SiteNumber) -> Int? {
+  if not (0 <= n < @slots.size and @is_in_may(n)) { return none }
+  @parts(n).first_where(part => part.site == site and part.is_estimate)?.metered
+}
+
+fn World.estimates(self) -> List<EstimatedRun> {
+  var runs = List<EstimatedRun>()
+  for site, owner in @owner_of_site {
+    for first in 0..@slots.size {
+      if @estimated_wh(first - 1, site) is not none { continue }
+      var sent = List<Int>()
+      while @estimated_wh(first + sent.size, site) is some(energy) { sent.push(energy) }
+      if sent.is_empty() { continue }
+      runs.push(EstimatedRun {
+        site: "site {site}",
+        owner: "owner {owner}",
+        first: @period(first),
+        last: @period(first + sent.size - 1),
+        kwh: Kwh.units(sent.sum()),
+      })
+    }
+  }
+
+  runs
+}
+
 fn World.statement(self) -> Statement {
   var owned = List.filled(owner_count, List<Share>()), outcomes = List<Outcome>()
   for n, slot in @slots {
@@ -250,6 +278,7 @@ fn World.statement(self) -> Statement {
       absorbed: owners.sum(line => line.earnings.absorbed),
       share: sales - penalty - owners.sum(line => line.earnings.payment),
     },
+    estimates: @estimates(),
   }
 }
 

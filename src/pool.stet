@@ -9,6 +9,7 @@ part pool_spec, pool_lemmas
 
 import time
 import ./contract { Contract }
+import ./estimates { EstimatedRun, add_estimate }
 import ./half_hour { HalfHour, Limit, Output, Prices, Share, TooLarge, is_too_large, settle }
 import ./ledger { Account, Ledger, shares_of }
 import ./period { Period, periods_in }
@@ -351,6 +352,22 @@ fn Pool.has_reading_in(self, periods: [Period]) -> Bool {
   @sites.any((_, site) => periods.any(period => site.readings.has(period)))
 }
 
+// The half hours in which a site has a promise and no reading.
+fn Pool.estimates_in(self, periods: [Period]) -> List<EstimatedRun> {
+  var runs = List<EstimatedRun>()
+  for name in @sites.keys().sorted() {
+    site = @sites.get(name) else panic("that's one of its keys")
+    for period in periods {
+      if site.readings.has(period) { continue }
+      promised = site.promises.get(period) else continue
+      kwh = Output.estimate(promised, site.limit_in(period)).metered
+      add_estimate(edit runs, name, site.owner, period, kwh)
+    }
+  }
+
+  runs
+}
+
 // Lists every owner who has a contract, in order of name. A month is never paid on estimates alone.
 pub fn Pool.statement(self, month: time.YearMonth, estimate: Bool = false) -> Statement
     fails Problem {
@@ -414,7 +431,8 @@ pub fn Pool.statement(self, month: time.YearMonth, estimate: Bool = false) -> St
     @record(edit ledger, members, period, estimate)
   }
 
-  ledger.statement()
+  estimates = if estimate { @estimates_in(periods_in(month)) } else { [] }
+  Statement { ..ledger.statement(), estimates }
 }
 
 // The sites that took part in a half hour, in order of name. `outputs` and the half hour's shares

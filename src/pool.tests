@@ -137,6 +137,33 @@ test "a month isn't paid on estimates alone, but its half hours are shown" {
   expect (statement.half_hours, statement.sales) == (2, 30)
 }
 
+test "a run of estimates crosses midnight, but no reading, missing promise or end of a month" {
+  var pool = pool_of(["b", "a"])
+  pool.add_output("a", at("04-11T00:30"), 1, 1)
+  for time_text in [
+    "03-31T23:30", "04-01T00:00", "04-10T23:30", "04-11T00:00", "04-11T01:00", "04-11T02:00",
+  ] {
+    pool.add_prices(at(time_text), prices)
+    pool.add_promise("a", at(time_text), 2)
+  }
+
+  for time_text in ["04-11T02:30", "04-30T23:30", "05-01T00:00"] {
+    pool.add_prices(at(time_text), prices)
+    pool.add_promise("b", at(time_text), 3)
+  }
+
+  pool.add_shutdown("b", Shutdown { from: at("04-30T00:00"), until: at("05-02T00:00") })
+  runs = pool.statement(april, estimate: true).estimates
+  expect runs.map(run => "{run.site} {run.first} {run.last} {run.half_hours()} {run.kwh}") == [
+    "a 2027-04-01T00:00 2027-04-01T00:00 1 2.000",
+    "a 2027-04-10T23:30 2027-04-11T00:00 2 4.000",
+    "a 2027-04-11T01:00 2027-04-11T01:00 1 2.000",
+    "a 2027-04-11T02:00 2027-04-11T02:00 1 2.000",
+    "b 2027-04-11T02:30 2027-04-11T02:30 1 3.000",
+    "b 2027-04-30T23:30 2027-04-30T23:30 1 0.000",
+  ]
+}
+
 test "an estimate counts toward the size limit" {
   var pool = pool_of(["a", "b"])
   pool.add_output("a", noon(), 0, 0)
