@@ -1,6 +1,7 @@
 // Lays out results for people to read.
 import time
 import unicode { Align }
+import ./estimates { EstimatedRun }
 import ./half_hour { Role }
 import ./period { Period }
 import ./pool { Breakdown, OwnerStatement, Statement }
@@ -34,6 +35,17 @@ fn record_row(line: OwnerStatement) -> List<Text> {
   [line.owner, "{line.misses_caused}", "{line.misses_softened}", "{line.excused}"]
 }
 
+// A blank line and a table, or nothing if there are no estimates.
+fn estimates_text(runs: [EstimatedRun]) -> Text {
+  if runs.is_empty() { return "" }
+  var rows: List<List<Text>> = [["Estimated site", "Owner", "First", "Last", "Half hours", "kWh"]]
+  for run in runs {
+    rows.push([run.site, run.owner, "{run.first}", "{run.last}", "{run.half_hours()}", "{run.kwh}"])
+  }
+
+  "\n{layout(rows, text_columns: 4)}"
+}
+
 // Each amount is signed so that a row of the owners' table adds up to its payment.
 pub fn statement_text(month: time.YearMonth, statement: Statement) -> Text {
   var earnings: List<List<Text>> = [
@@ -60,6 +72,7 @@ pub fn statement_text(month: time.YearMonth, statement: Statement) -> Text {
   title =
     "Statement for {month}, in yen: {statement.half_hours.with_noun("half hour", "half hours")}\n"
   [title, layout(earnings), layout(records), layout(totals)].join("\n")
+    + estimates_text(statement.estimates)
 }
 
 table role_text(role: Role) -> Str {
