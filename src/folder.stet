@@ -25,6 +25,7 @@ data PricesRow is Csv {
 
 data PromiseRow is Csv { site: Text, start: Period, kwh: Kwh }
 data ReadingRow is Csv { site: Text, start: Period, kwh: Kwh, battery_kwh: Kwh? }
+data BlankReadingRow is Csv { site: Text, start: Period }
 data ShutdownRow is Csv { site: Text, from: Period, until: Period, limit_kwh: Limit }
 
 pub data BadFile { name: Text, reason: Text }
@@ -76,9 +77,19 @@ fn Needed.leaves_out(self, rows: csv.LineReader) -> Bool {
 
 fn time_in(rows: csv.LineReader, column: Str) -> Period? { Period.parse(try rows.get(column)) }
 
-// Calls `add` with each well-formed row, and refuses any other that's needed. The readings can run
-// to gigabytes, so it reads a line at a time, and only reads a time twice if its row is malformed.
+// Calls `add` with each well-formed row, and refuses any other that's needed.
 fn each_row<Row: Csv + Owned>(folder: Path, name: Str, needed: Needed, add: fn(Row) fails Problem) {
+  each_raw_row<Row>(folder, name, needed, rows => add(rows.decode<Row>()))
+}
+
+// The same, for an `add` that decodes the row itself. The readings can run to gigabytes, so it
+// reads a line at a time, and only reads a time twice if its row is malformed.
+fn each_raw_row<Row: Csv + Owned>(
+  folder: Path,
+  name: Str,
+  needed: Needed,
+  add: fn(csv.LineReader) fails csv.RecordError | Problem,
+) {
   var rows = csv.named_line_reader(',')
   io.reader("{folder}/{name}").each_line(line => {
     match rows.add_line(line) {
@@ -86,13 +97,16 @@ fn each_row<Row: Csv + Owned>(folder: Path, name: Str, needed: Needed, add: fn(R
       :invalid(kind) => fail invalid_line(name, rows.error_line(), "{kind.message()}")
       :row => {
         if rows.row.all(cell => cell.is_empty()) { return }  // A spreadsheet's blank row.
-        row = rows.decode<Row>() catch e {
-          // A missing column is the file's fault, so it's refused at any row.
-          if rows.names.has(e.column) and needed.leaves_out(rows) { return }
-          fail invalid_line(name, e.line, "{e.column}: {e.message}")
+        add(rows) catch e {
+          match e {
+            csv.RecordError(cell) => {
+              // A missing column is the file's fault, so it's refused at any row.
+              if rows.names.has(cell.column) and needed.leaves_out(rows) { return }
+              fail invalid_line(name, cell.line, "{cell.column}: {cell.message}")
+            }
+            Problem(problem) => fail invalid_line(name, rows.line, "{problem}")
+          }
         }
-
-        add(row) catch problem { fail invalid_line(name, rows.line, "{problem}") }
       }
     }
   })
@@ -111,9 +125,37 @@ fn invalid_line(name: Str, line: Int, reason: Str) -> BadFile {
   BadFile { name, reason: "line {line}: {reason}" }
 }
 
+fn is_blank_reading(rows: csv.LineReader) -> Bool {
+  rows.get("kwh") == "" and rows.get("battery_kwh") == ""
+}
+
+// With `estimate`, a row with neither figure is a missing reading. The pool gets nothing for it,
+// but it needs a promise like any reading, and has to be its site's only row for that half hour.
+fn read_readings(edit loaded: Pool, folder: Path, asked: Span, estimate: Bool) {
+  var blanks = Map<Text, Set<Period>>()
+  each_raw_row<ReadingRow>(folder, "readings.csv", :starting_in(asked), rows => {
+    if estimate and is_blank_reading(rows) {
+      BlankReadingRow { site, start } = rows.decode<BlankReadingRow>()
+      if asked.leaves_out(start) { return }
+      loaded.check_unread(site, start)
+      if not blanks.get_or_insert(site, Set()).add(start) {
+        fail Problem.repeated_reading(site, start)
+      }
+    } else {
+      ReadingRow { site, start, kwh, battery_kwh } = rows.decode<ReadingRow>()
+      if asked.leaves_out(start) { return }
+      if blanks.get(site) is some(starts) and starts.has(start) {
+        fail Problem.repeated_reading(site, start)
+      }
+
+      loaded.add_reading(site, start, Reading { metered: kwh, battery: battery_kwh else 0 })
+    }
+  })
+}
+
 // Leaves out the records that aren't about any period from `first` to `last`, so the files may hold
 // months that aren't finished, and sites that have since left the pool.
-pub fn read_pool(folder: Path, first: Period, last: Period) -> Pool {
+pub fn read_pool(folder: Path, first: Period, last: Period, estimate: Bool = false) -> Pool {
   asked = Span { first, last }
   var loaded = Pool.new()
   each_row<ContractRow>(folder, "contracts.csv", :all, row => {
@@ -134,10 +176,7 @@ pub fn read_pool(folder: Path, first: Period, last: Period) -> Pool {
     if not asked.leaves_out(row.start) { loaded.add_promise(row.site, row.start, row.kwh) }
   })
 
-  each_row<ReadingRow>(folder, "readings.csv", :starting_in(asked), row => {
-    reading = Reading { metered: row.kwh, battery: row.battery_kwh else 0 }
-    if not asked.leaves_out(row.start) { loaded.add_reading(row.site, row.start, reading) }
-  })
+  read_readings(edit loaded, folder, asked, estimate)
 
   each_row<ShutdownRow>(folder, "shutdowns.csv", :orders_during(asked), row => {
     shutdown = Shutdown { from: row.from, until: row.until, limit: row.limit_kwh }

@@ -15,7 +15,10 @@ type SiteNumber = Int where 0 <= it < site_count
 type Length = Int where 1 <= it <= half_hour_count + 2
 type Start = Int where -2 <= it <= half_hour_count
 
-data Sent { promised: i16, metered: i16, battery: i16? }
+// A reading is only missing if the records are settled with estimates.
+type ReadingRowKind = filled | blank | absent
+
+data Sent { promised: i16, metered: i16, battery: i16?, row: ReadingRowKind = :filled }
 data HalfHour { energy: i16, shortage: u16, surplus: u16, sites: [Sent?; site_count] }
 data Order { site: SiteNumber, from: Start, length: Length, limit: u8 }
 
@@ -23,6 +26,7 @@ data Records {
   caps: [u8?; site_count],
   half_hours: [HalfHour; half_hour_count],
   orders: List<Order>,
+  estimate: Bool = false,
 }
 
 // Half of the half hours are at the end of April, and the rest at the start of May.
@@ -73,6 +77,11 @@ fn Records.write(self) -> Pool {
       battery = sent.battery.map(wh => Kwh.units(wh))
       write_line("promises", "site {site},{start},{promised}")
       whole.add_promise("site {site}", start, promised)
+      if @estimate and sent.row is not :filled {
+        if sent.row is :blank { write_line("readings", "site {site},{start},,") }
+        continue
+      }
+
       write_line("readings", "site {site},{start},{metered},{cell(battery)}")
       whole.add_reading("site {site}", start, Reading { metered, battery: battery else 0 })
     }
@@ -88,19 +97,31 @@ fn Records.write(self) -> Pool {
   whole
 }
 
-fn read_for(asked: [Period]) -> Pool { read_pool("pool", asked[0], asked[asked.size - 1]) }
+fn read_for(asked: [Period], estimate: Bool) -> Pool {
+  read_pool("pool", asked[0], asked[asked.size - 1], estimate)
+}
 
-fn read_month(month: time.YearMonth) -> Pool { read_for(periods_in(month)) }
+fn read_month(month: time.YearMonth, estimate: Bool = false) -> Pool {
+  read_for(periods_in(month), estimate)
+}
 
 test "leaving rows out changes no statement or breakdown" (records: Records) {
   whole = records.write()
+  estimate = records.estimate
   for month in [april, may] {
-    expect read_month(month).statement(month) == whole.statement(month)
+    read = read_month(month, estimate)
+    expected = whole.statement(month, estimate) catch Problem.no_readings(_) {
+      expect read.statement(month, estimate) fails :no_readings(_)
+      continue
+    }
+
+    expect read.statement(month, estimate) == expected
   }
 
   for n in 0..half_hour_count {
     start = period_at(n)
-    expect read_pool("pool", start, start).breakdown(start) == whole.breakdown(start)
+    expect read_for([start], estimate).breakdown(start, estimate)
+      == whole.breakdown(start, estimate)
   }
 }
 
@@ -150,6 +171,13 @@ fn Stray.half_hours(self) -> List<Period>? {
   List.filled_by(until - start, i => period_at(start + i))
 }
 
+// Whether this is a blank reading, and the pool shows an estimate in its place.
+fn Stray.is_estimated_in(self, read: Pool) -> Bool {
+  (:readings, :valid(n), [site, _, "", ""]) = (@file, @start, @cells()) else return false
+  breakdown = read.breakdown(period_at(n), estimate: true) else return false
+  breakdown.sites.find(site) is some(i) and breakdown.outputs[i].is_estimate
+}
+
 fn Stray.write(self) {
   var writer = csv.Writer.for_programs(',', line_ending: :lf)
   writer.write_row(@cells())
@@ -170,23 +198,24 @@ test "a row is left out just when its times show it isn't needed" (records: Reco
   _ = records.write()
   var questions: List<List<Period>> = [periods_in(april), periods_in(may)]
   for n in 0..half_hour_count { questions.push([period_at(n)]) }
-  without = questions.map(asked => read_for(asked))
+  without = questions.map(asked => read_for(asked, records.estimate))
   stray.write()
 
   is_blank = stray.cells().all(text => text.is_empty())
   for i, asked in questions {
     if is_blank or (stray.half_hours() is some(own) and not own.any(start => asked.has(start))) {
-      expect read_for(asked) == without[i]
+      expect read_for(asked, records.estimate) == without[i]
       continue
     }
 
     // Any other row has to be refused, or else kept.
-    read = read_for(asked) catch BadFile(bad) {
+    read = read_for(asked, records.estimate) catch BadFile(bad) {
       expect bad.name == "{stray.file.name}.csv"
       continue
     }
 
-    expect stray.half_hours() is not none and read != without[i]
+    expect stray.half_hours() is not none
+    expect read != without[i] or (records.estimate and stray.is_estimated_in(read))
   }
 }
 

@@ -31,14 +31,14 @@ NoReadings is Shown {
 
 fn month_report(path: Path, month: time.YearMonth, estimate: Bool) -> Text {
   periods = periods_in(month)
-  statement =
-    folder.read_pool(path, periods[0], periods[periods.size - 1]).statement(month, estimate)
+  statement = folder.read_pool(path, periods[0], periods[periods.size - 1], estimate)
+    .statement(month, estimate)
   if statement.half_hours == 0 { fail NoReadings { when: "{month}" } }
   report.statement_text(month, statement)
 }
 
 fn half_hour_report(path: Path, start: Period, estimate: Bool) -> Text {
-  breakdown = folder.read_pool(path, start, start).breakdown(start, estimate)
+  breakdown = folder.read_pool(path, start, start, estimate).breakdown(start, estimate)
     else fail NoReadings { when: "{start}" }
   report.breakdown_text(start, breakdown)
 }

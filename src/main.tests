@@ -548,6 +548,7 @@ fn add_readings(site: Str, readings: [(Str, Str)]) {
 
 test "a statement on estimates ends with a list of them" with scenarios {
   with_gaps(() => {
+    if each(false, true) { add_readings("school", [("12:00", ",")]) }
     expect run_command("{april} --estimate") == printed("""
       Statement for 2027-04, in yen: 4 half hours
 
@@ -581,6 +582,7 @@ test "a statement on estimates ends with a list of them" with scenarios {
 
 test "a breakdown shows which site was estimated" with scenarios {
   with_gaps(() => {
+    if each(false, true) { add_readings("school", [("12:00", ",")]) }
     expect run_command("{explain_noon} --estimate") == printed("""
       Half hour from 2027-04-10T12:00, in kWh and yen
 
@@ -616,9 +618,30 @@ test "--estimate changes nothing if no reading is missing" with scenarios {
 test "a month without one real reading is refused, but its half hours are shown" with scenarios {
   with_gaps(() => {
     write_file("pool/readings.csv", "site,start,kwh,battery_kwh\nbarn,2027-03-31T12:00,5.000,\n")
+    if each(false, true) { add_readings("barn", [("11:00", ",")]) }
     expect run_command("{april} --estimate") == refusal("there are no readings for 2027-04")
     expect run_command("{explain_noon} --estimate").stdout.count(" estimated ") == 4
     expect run_command("explain pool 2027-04-10T13:00 --estimate")
       == refusal("there are no readings for 2027-04-10T13:00")
+  })
+}
+
+test "with estimates, a blank reading is refused if its row is wrong" with scenarios {
+  not_energy = "must be a number with at most 3 decimal places"
+  repeated = `"barn" already has a reading for 2027-04-10T`
+  (rows, reason) = each(
+    ("mill,{at("11:30")},,", `line 13: there's no site "mill"`),
+    ("barn,{at("13:00")},,", `line 13: "barn" has a reading for 2027-04-10T13:00, but no promise`),
+    ("barn,{at("11:00")},,", "line 13: {repeated}11:00"),
+    ("barn,{at("11:30")},,\nbarn,{at("11:30")},,", "line 14: {repeated}11:30"),
+    ("barn,{at("11:30")},,\nbarn,2027-04-10 11:30:00,8,", "line 14: {repeated}11:30"),
+    ("barn,{at("11:30")},,{each("0", "5", "n/a")}", "line 13: kwh: is empty, but {not_energy}"),
+    ("barn,{at("11:30")}, ,", "line 13: kwh: {not_energy}"),
+    ("barn,,,", "line 13: start: must be the start of a half hour, such as 2027-01-08T12:30"),
+  )
+
+  with_gaps(() => {
+    append("readings.csv", rows)
+    expect run_command("{april} --estimate") == refusal("readings.csv: {reason}")
   })
 }

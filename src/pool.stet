@@ -178,6 +178,18 @@ pub fn Pool.add_reading(edit self, name: Str, period: Period, reading: Reading) 
   site.readings[period] = reading
 }
 
+// Fails unless the site has a promise for the period, and no reading yet.
+internal fn Pool.check_unread(self, name: Str, period: Period) fails Problem {
+  claim succeeds
+    == (@sites.get(name) is some(site)
+      and site.promises.has(period)
+      and not site.readings.has(period))
+
+  site = @sites.get(name) else fail Problem.unknown_site(name)
+  if site.readings.has(period) { fail Problem.repeated_reading(name, period) }
+  if not site.promises.has(period) { fail Problem.missing_promise(name, period) }
+}
+
 pub fn Pool.add_shutdown(edit self, name: Str, shutdown: Shutdown) fails Problem {
   claim succeeds == ((old @sites).has(name) and shutdown.from < shutdown.until)
   claim if fails { identical(self, old self) }
