@@ -2,6 +2,7 @@
 // and calls none of the library's rules. It counts in Wh, sen per kWh, and 100,000ths of a yen.
 import time
 import ./contract { Contract, Earnings }
+import ./correction { Total, correct }
 import ./estimates { EstimatedRun }
 import ./half_hour { Output, Prices, Role, Share }
 import ./period { Period }
@@ -467,4 +468,66 @@ test "estimates change nothing in a month that has all its readings" (drawn: Wor
   pool = World { ..drawn, estimate: false }.pool()
   statement = pool.statement(may)
   if statement.half_hours > 0 { expect pool.statement(may, estimate: true) == statement }
+}
+
+type NameNumber = Int where 0 <= it < 5
+
+// One version of a month's records. Its owners go by any three of five names, so that some come
+// and go between versions.
+data Version { world: World, left_out: [NameNumber; 2] }
+
+const names: List<Text> = ["Aoki", "Baba", "Doi", "aoki", "青木"]
+
+fn Version.statement(self) -> Statement? {
+  if @world.is_unread() { return none }
+  var statement = @world.pool().statement(may, @world.estimate)
+  own = names.filter(name => not @left_out.any(i => names[i] == name))
+  for i, edit line in statement.owners { line.owner = own[i] }
+  statement
+}
+
+// The figures of an owner's line, which are zeros if there isn't one.
+fn figures(earnings: Earnings?) -> List<Yen> {
+  Earnings { sales, fee, battery_reward, penalty, absorbed, payment } =
+    earnings else return List.filled(6, Yen(0))
+  [sales, fee, battery_reward, penalty, absorbed, payment]
+}
+
+fn figures_in(statement: Statement, owner: Str) -> List<Yen> {
+  figures(statement.owners.first_where(line => line.owner == owner)?.earnings)
+}
+
+type Versions = List<Version> where it.size <= 5
+
+test "a first payment and its corrections add up to the latest statement" (versions: Versions) {
+  statements = versions.filter_map(version => version.statement())
+  first = statements.first() else return
+  var received = Map.of(names, name => (name, figures_in(first, name)))
+  var kept = first.aggregator.share
+  for n in 1..statements.size {
+    (paid, now) = (statements[n - 1], statements[n])
+    corrected = correct(paid, now)
+    expect corrected.owners.map(line => line.owner)
+      == names.filter(name => (paid.owners + now.owners).any(line => line.owner == name))
+    for line in corrected.owners {
+      edit own = received[line.owner]
+      expect line.paid == own[5]
+      for i, change in figures(line.change) { own[i] += change }
+      expect line.now == own[5]
+    }
+
+    for name in names { expect received[name] == figures_in(now, name) }
+    kept += corrected.aggregator_share.change()
+    expect kept == now.aggregator.share
+
+    // No yen is made or lost on the way.
+    owed = corrected.owners.sum(line => line.change.payment)
+    expect owed + corrected.aggregator_share.change() == corrected.net_settlement.change()
+    expect corrected.owners_payments == Total {
+      paid: corrected.owners.sum(line => line.paid),
+      now: corrected.owners.sum(line => line.now),
+    }
+
+    expect corrected.estimates == now.estimates
+  }
 }
