@@ -3,8 +3,10 @@ import cli
 import io
 import system
 import time
+import ./correction
 import ./folder
 import ./period { Period, periods_in }
+import ./pool { Statement }
 import ./report
 
 // Divides a solar pool's earnings and penalties among its owners. FOLDER holds contracts.csv,
@@ -19,6 +21,8 @@ type Command =
   | statement(folder: cli.File, month: time.YearMonth)
   // show who caused a half hour's miss, from a START such as 2027-04-10T11:30
   | explain(folder: cli.File, start: Period)
+  // say what's still owed for a month that was last paid on PAID
+  | correct(paid: cli.File, folder: cli.File, month: time.YearMonth)
 
 Arguments is cli.Cli { command as "COMMAND" }
 
@@ -29,12 +33,36 @@ NoReadings is Shown {
   fn text(self) -> Text { "there are no readings for {@when}" }
 }
 
-fn month_report(path: Path, month: time.YearMonth, estimate: Bool) -> Text {
+// Says which of a correction's two folders was refused.
+data BadFolder { name: Text, reason: Text, is_unreadable: Bool }
+
+BadFolder is Shown {
+  fn text(self) -> Text { "{@name}: {@reason}" }
+}
+
+fn settle_month(path: Path, month: time.YearMonth, estimate: Bool) -> Statement {
   periods = periods_in(month)
   statement = folder.read_pool(path, periods[0], periods[periods.size - 1], estimate)
     .statement(month, estimate)
   if statement.half_hours == 0 { fail NoReadings { when: "{month}" } }
-  report.statement_text(month, statement)
+  statement
+}
+
+fn settle_folder(files: cli.File, month: time.YearMonth, estimate: Bool) -> Statement {
+  settle_month(files.path(), month, estimate) catch e {
+    fail BadFolder { name: "{files}", reason: "{e}", is_unreadable: e is io.Error(_) }
+  }
+}
+
+fn correction_report(
+  paid_files: cli.File,
+  files: cli.File,
+  month: time.YearMonth,
+  estimate: Bool,
+) -> Text {
+  paid = settle_folder(paid_files, month, estimate: true)
+  now = settle_folder(files, month, estimate)
+  report.correction_text(month, correction.correct(paid, now))
 }
 
 fn half_hour_report(path: Path, start: Period, estimate: Bool) -> Text {
@@ -46,8 +74,10 @@ fn half_hour_report(path: Path, start: Period, estimate: Bool) -> Text {
 fn run(arguments: Arguments) -> Text {
   Arguments { estimate, command } = arguments
   match command {
-    :statement(files, month) => month_report(files.path(), month, estimate)
+    :statement(files, month) =>
+      report.statement_text(month, settle_month(files.path(), month, estimate))
     :explain(files, start) => half_hour_report(files.path(), start, estimate)
+    :correct(paid, files, month) => correction_report(paid, files, month, estimate)
   }
 }
 
@@ -58,7 +88,8 @@ fn report_error(exit_code: u8, message: Str) -> u8 {
 fn main() -> u8 {
   arguments = cli.read<Arguments>("solar-pool") catch e { return cli.report(e) }
   text = run(arguments) catch e {
-    return report_error(if e is io.Error(_) { 2 } else { 1 }, "{e}")
+    is_unreadable = e is io.Error(_) | BadFolder { is_unreadable: true, .. }
+    return report_error(if is_unreadable { 2 } else { 1 }, "{e}")
   }
 
   io.write_stdout(text) catch e { return report_error(3, "the output is incomplete: {e}") }

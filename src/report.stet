@@ -1,6 +1,8 @@
 // Lays out results for people to read.
 import time
 import unicode { Align }
+import ./contract { Earnings }
+import ./correction { Correction, Total }
 import ./estimates { EstimatedRun }
 import ./half_hour { Role }
 import ./period { Period }
@@ -18,10 +20,9 @@ fn layout(rows: [List<Text>], text_columns: Size = 1) -> Text {
   unicode.format_table(rows, alignments)
 }
 
-fn earnings_row(line: OwnerStatement) -> List<Text> {
-  earnings = line.earnings
+fn earnings_row(owner: Str, earnings: Earnings) -> List<Text> {
   [
-    line.owner,
+    owner,
     yen(earnings.sales),
     yen(-earnings.fee),
     yen(earnings.battery_reward),
@@ -53,7 +54,7 @@ pub fn statement_text(month: time.YearMonth, statement: Statement) -> Text {
   ]
   var records: List<List<Text>> = [["Owner", "Misses caused", "Misses softened", "Excused kWh"]]
   for line in statement.owners {
-    earnings.push(earnings_row(line))
+    earnings.push(earnings_row(line.owner, line.earnings))
     records.push(record_row(line))
   }
 
@@ -73,6 +74,29 @@ pub fn statement_text(month: time.YearMonth, statement: Statement) -> Text {
     "Statement for {month}, in yen: {statement.half_hours.with_noun("half hour", "half hours")}\n"
   [title, layout(earnings), layout(records), layout(totals)].join("\n")
     + estimates_text(statement.estimates)
+}
+
+fn total_row(label: Str, total: Total) -> List<Text> {
+  [label, yen(total.change()), yen(total.paid), yen(total.now)]
+}
+
+pub fn correction_text(month: time.YearMonth, corrected: Correction) -> Text {
+  var changes: List<List<Text>> = [
+    ["Owner", "Sales", "Fee", "Battery reward", "Penalty", "Absorbed", "Correction", "Paid", "Now"],
+  ]
+  for line in corrected.owners {
+    changes.push(earnings_row(line.owner, line.change) + [yen(line.paid), yen(line.now)])
+  }
+
+  totals: List<List<Text>> = [
+    ["Total", "Correction", "Paid", "Now"],
+    total_row("Net settlement", corrected.net_settlement),
+    total_row("Aggregator's share", corrected.aggregator_share),
+    total_row("Owners' payments", corrected.owners_payments),
+  ]
+
+  title = "Correction for {month}, in yen\n"
+  [title, layout(changes), layout(totals)].join("\n") + estimates_text(corrected.estimates)
 }
 
 table role_text(role: Role) -> Str {
