@@ -1,5 +1,6 @@
 #!/usr/bin/env python3
 """Settles a whole 31-day month with the built program, and checks it against totals kept here.
+Then pays the same month with many readings missing, and corrects it.
 
 The optional argument is the number of sites.
 """
@@ -13,6 +14,7 @@ SITES = int(sys.argv[1]) if len(sys.argv) > 1 else 1000
 OWNERS = SITES // 2
 CAP = 3000
 rng = random.Random(1)
+os.makedirs("paid", exist_ok=True)
 
 
 def create(name, header):
@@ -34,6 +36,20 @@ def limit_in(site, period):
     return midday_limit(site) if 20 <= period % 48 < 28 else None
 
 
+def is_missing(site, period):
+    """When the month was paid, some meters had been out all month, and some for 2 hours in 3."""
+    return site % 10 == 0 or (site % 10 == 1 and period % 6 < 4)
+
+
+def run(*arguments):
+    command = [os.environ["PROGRAM"], *arguments, "2027-05"]
+    return subprocess.run(command, check=True, stdout=subprocess.PIPE, text=True).stdout.replace(",", "")
+
+
+def rows_of(table):
+    return [[int(cell) for cell in line.split()[1:]] for line in table.splitlines()[1:]]
+
+
 with create("contracts.csv", "owner,fee_percent,battery_percent,penalty_cap") as contracts:
     contracts.writelines(f"owner-{owner},6.5,40,{CAP}\n" for owner in range(OWNERS))
 with create("sites.csv", "site,owner") as sites:
@@ -48,10 +64,12 @@ with create("shutdowns.csv", "site,from,until,limit_kwh") as shutdowns:
 
 # Energy is in Wh and prices are in sen, so these totals are in 100,000ths of a yen.
 sales = penalty = 0
+estimated_half_hours = estimated_wh = 0
 with (
     create("prices.csv", "start,energy,shortage,surplus") as prices,
     create("promises.csv", "site,start,kwh") as promises,
     create("readings.csv", "site,start,kwh,battery_kwh") as readings,
+    create("paid/readings.csv", "site,start,kwh,battery_kwh") as early_readings,
 ):
     for period in range(31 * 48):
         start = start_of(period)
@@ -72,14 +90,20 @@ with (
                 miss += metered - min(promised, limit)
             sales += metered * price
             promises.write(f"site-{site},{start},{promised / 1000}\n")
-            readings.write(f"site-{site},{start},{metered / 1000},{battery / 1000}\n")
+            reading = f"site-{site},{start},{metered / 1000},{battery / 1000}\n"
+            readings.write(reading)
+            if is_missing(site, period):
+                early_readings.write(f"site-{site},{start},,\n" if period % 2 else "")
+                estimated_half_hours += 1
+                estimated_wh += promised if limit is None else min(promised, limit)
+            else:
+                early_readings.write(reading)
         penalty += -miss * shortage if miss < 0 else miss * surplus
 
-command = [os.environ["PROGRAM"], "statement", ".", "2027-05"]
-text = subprocess.run(command, check=True, stdout=subprocess.PIPE, text=True).stdout.replace(",", "")
+text = run("statement", ".")
 title, earnings = text.split("\n\n")[:2]
 totals = {label: int(amount) for label, amount in re.findall(r"^([A-Z]\D+?) +(-?\d+)$", text, re.M)}
-rows = [[int(cell) for cell in line.split()[1:]] for line in earnings.splitlines()[1:]]
+rows = rows_of(earnings)
 
 assert title.endswith("1488 half hours"), title
 assert len(rows) == OWNERS
@@ -90,3 +114,16 @@ assert totals["Absorbed under caps"] < 0 and totals["Battery rewards"] < 0
 for sold, fee, reward, charged, absorbed, payment in rows:
     assert sold + fee + reward + charged + absorbed == payment
     assert -(charged + absorbed) == min(-charged, CAP)
+
+for name in ["contracts", "sites", "prices", "promises", "shutdowns"]:
+    os.link(f"{name}.csv", f"paid/{name}.csv")
+paid_tables = run("statement", "--estimate", "paid").split("\n\n")
+runs = [line.split() for line in paid_tables[-1].splitlines()[1:]]
+assert len(runs) == len(range(0, SITES, 10)) + len(range(1, SITES, 10)) * 31 * 8
+assert runs[0][:5] == ["site-0", "owner-0", start_of(0), start_of(1487), "1488"]
+assert sum(int(cells[4]) for cells in runs) == estimated_half_hours
+assert sum(int(cells[5].replace(".", "")) for cells in runs) == estimated_wh
+
+_, changes, _ = run("correct", "paid", ".").split("\n\n")
+for paid, change, now in zip(rows_of(paid_tables[1]), rows_of(changes), rows, strict=True):
+    assert change == [after - before for before, after in zip(paid, now)] + [paid[-1], now[-1]]
