@@ -440,6 +440,12 @@ pub fn Pool.statement(self, month: time.YearMonth, estimate: Bool = false) -> St
       )
     }
 
+    prove every owner in @owner_names() {
+      periods[..done + 1].flat_map(earlier => @shares_owned(owner, earlier, estimate))
+        == periods[..done].flat_map(earlier => @shares_owned(owner, earlier, estimate))
+          + @shares_owned(owner, period, estimate)
+    }
+
     @record(edit ledger, members, period, estimate)
   }
 
