@@ -2,6 +2,7 @@
 
 pub module
 
+import time
 import ./contract { Earnings }
 import ./estimates { EstimatedRun }
 import ./pool { Statement }
@@ -51,18 +52,98 @@ fn earnings_by_owner(statement: Statement) -> Map<Text, Earnings> {
 
 fn payments(statement: Statement) -> Yen { statement.owners.sum(line => line.earnings.payment) }
 
+spec fn has_each_owner_once(statement: Statement) -> Bool {
+  every j, line in statement.owners {
+    every i in 0..j { statement.owners[i].owner != line.owner }
+  }
+}
+
+spec fn earnings_in(statement: Statement, owner: Str) -> Earnings {
+  statement.owners.first_where(line => line.owner == owner)?.earnings else no_earnings
+}
+
+// Whether each of the paid figures and its change add up to today's.
+spec fn OwnerCorrection.makes_up(self, paid: Earnings, now: Earnings) -> Bool {
+  @paid == paid.payment
+    and @now == now.payment
+    and paid.payment.units + @change.payment.units == now.payment.units
+    and paid.sales.units + @change.sales.units == now.sales.units
+    and paid.fee.units + @change.fee.units == now.fee.units
+    and paid.battery_reward.units + @change.battery_reward.units == now.battery_reward.units
+    and paid.penalty.units + @change.penalty.units == now.penalty.units
+    and paid.absorbed.units + @change.absorbed.units == now.absorbed.units
+}
+
 // Both statements have to be for the same month. To get `paid` again from the records that it was
 // made from, settle them with `estimate: true`, which changes nothing if they had no gap.
 pub fn correct(paid: Statement, now: Statement) -> Correction {
+  // Everyone in either statement has one line, in order of name.
+  claim every owner: Text {
+    result.owners.any(line => line.owner == owner)
+      == (paid.owners.any(line => line.owner == owner)
+        or now.owners.any(line => line.owner == owner))
+  }
+
+  claim every j, line in result.owners {
+    every i in 0..j { result.owners[i].owner < line.owner }
+  }
+
+  // It takes each party from the paid statement to today's. So a chain of corrections does too.
+  claim if has_each_owner_once(paid) and has_each_owner_once(now) {
+    every line in result.owners {
+      line.makes_up(earnings_in(paid, line.owner), earnings_in(now, line.owner))
+    }
+  }
+
+  claim paid.aggregator.share.units + result.aggregator_share.change().units
+    == now.aggregator.share.units
+  claim paid.net_settlement.units + result.net_settlement.change().units == now.net_settlement.units
+
+  // No yen is made or lost.
+  claim if paid.is_balanced() and now.is_balanced() {
+    result.owners_payments.change().units + result.aggregator_share.change().units
+      == result.net_settlement.change().units
+  }
+
+  claim result.estimates == now.estimates
+
   (before, after) = (earnings_by_owner(paid), earnings_by_owner(now))
   names = Set.of(before.keys() + after.keys()).keys().sorted()
+  owners = names.map(owner => {
+    owner_correction(owner, before.get(owner) else no_earnings, after.get(owner) else no_earnings)
+  })
+
+  prove every owner: Text { names.has(owner) == (before.has(owner) or after.has(owner)) }
+  prove every owner: Text {
+    before.has(owner) == paid.owners.any(line => line.owner == owner)
+  }
+
+  prove every owner: Text {
+    after.has(owner) == now.owners.any(line => line.owner == owner)
+  }
+
+  prove every j, name in names {
+    every i in 0..j { names[i] < name }
+  }
+
+  prove every i, name in names { owners[i].owner == name }
+  prove every owner: Text { owners.any(line => line.owner == owner) == names.has(owner) }
   Correction {
-    owners: names.map(owner => {
-      owner_correction(owner, before.get(owner) else no_earnings, after.get(owner) else no_earnings)
-    }),
+    owners,
     net_settlement: Total { paid: paid.net_settlement, now: now.net_settlement },
     aggregator_share: Total { paid: paid.aggregator.share, now: now.aggregator.share },
     owners_payments: Total { paid: payments(paid), now: payments(now) },
     estimates: now.estimates,
   }
+}
+
+// A pool's statements meet the condition above.
+pub proof fn a_statement_has_each_owner_once(
+  records: pool.Pool,
+  month: time.YearMonth,
+  estimate: Bool,
+  statement: Statement,
+) {
+  require records.statement(month, estimate) returns found and found == statement
+  claim has_each_owner_once(statement)
 }

@@ -400,3 +400,29 @@ pub fn settle(outputs: [Output], prices: Prices) -> HalfHour fails TooLarge {
     shares,
   }
 }
+
+// The pool's miss, its penalty and its batteries' saving are what they'd be without the estimates.
+pub proof fn estimates_move_no_miss(
+  outputs: [Output],
+  prices: Prices,
+  with_them: HalfHour,
+  without: HalfHour,
+) {
+  spec real = outputs.filter(output => not output.is_estimate)
+
+  require settle(outputs, prices) returns settled and settled == with_them
+  require settle(real, prices) returns settled and settled == without
+
+  claim with_them.miss == without.miss and with_them.unaided_miss == without.unaided_miss
+  claim with_them.penalty == without.penalty and with_them.saved == without.saved
+
+  prove with_them.shares.map(share => share.error) == outputs.map(output => output.error())
+  prove without.shares.map(share => share.error) == real.map(output => output.error())
+  prove with_them.shares.map(share => share.by_battery)
+    == outputs.map(output => output.error_by_battery())
+  prove without.shares.map(share => share.by_battery)
+    == real.map(output => output.error_by_battery())
+  prove real.sum(output => output.error()) == outputs.sum(output => output.error())
+  prove real.sum(output => output.error_by_battery())
+    == outputs.sum(output => output.error_by_battery())
+}

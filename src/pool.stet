@@ -9,7 +9,7 @@ part pool_spec, pool_lemmas
 
 import time
 import ./contract { Contract }
-import ./estimates { EstimatedRun, add_estimate }
+import ./estimates { EstimatedRun, add_estimate, are_in_order, is_listed }
 import ./half_hour { HalfHour, Limit, Output, Prices, Share, TooLarge, is_too_large, settle }
 import ./ledger { Account, Ledger, shares_of }
 import ./period { Period, periods_in }
@@ -180,10 +180,7 @@ pub fn Pool.add_reading(edit self, name: Str, period: Period, reading: Reading) 
 
 // Fails unless the site has a promise for the period, and no reading yet.
 internal fn Pool.check_unread(self, name: Str, period: Period) fails Problem {
-  claim succeeds
-    == (@sites.get(name) is some(site)
-      and site.promises.has(period)
-      and not site.readings.has(period))
+  claim succeeds == @lacks_reading(name, period)
 
   site = @sites.get(name) else fail Problem.unknown_site(name)
   if site.readings.has(period) { fail Problem.repeated_reading(name, period) }
@@ -364,12 +361,39 @@ fn Pool.has_reading_in(self, periods: [Period]) -> Bool {
   @sites.any((_, site) => periods.any(period => site.readings.has(period)))
 }
 
-// The half hours in which a site has a promise and no reading.
 fn Pool.estimates_in(self, periods: [Period]) -> List<EstimatedRun> {
+  proved require every i, period in periods { period.number == periods[0].number + i }
+  claim are_in_order(result)
+  claim every name: Text, period: Period {
+    is_listed(result, name, period) == (periods.has(period) and @lacks_reading(name, period))
+  }
+
+  prove is_rising(@site_names())
   var runs = List<EstimatedRun>()
-  for name in @sites.keys().sorted() {
+  for place, name in @sites.keys().sorted() {
+    invariant are_in_order(runs)
+    invariant every run in runs { place > 0 and run.site <= @site_names()[place - 1] }
+    invariant every other: Text, period: Period {
+      is_listed(runs, other, period)
+        == (@site_names()[..place].has(other)
+          and periods.has(period)
+          and @lacks_reading(other, period))
+    }
+
+    spec earlier_sites = runs
     site = @sites.get(name) else panic("that's one of its keys")
-    for period in periods {
+    for done, period in periods {
+      invariant are_in_order(runs)
+      invariant every run in runs {
+        run.site < name or (run.site == name and run.last.number < periods[0].number + done)
+      }
+
+      invariant every other: Text, earlier: Period {
+        is_listed(runs, other, earlier)
+          == (is_listed(earlier_sites, other, earlier)
+            or (other == name and periods[..done].has(earlier) and @lacks_reading(name, earlier)))
+      }
+
       if site.readings.has(period) { continue }
       promised = site.promises.get(period) else continue
       kwh = Output.estimate(promised, site.limit_in(period)).metered
@@ -418,6 +442,14 @@ pub fn Pool.statement(self, month: time.YearMonth, estimate: Bool = false) -> St
       if @contracts.get(line.owner)?.penalty_cap is some(cap) {
         line.earnings.payment >= line.earnings.sales - line.earnings.fee - cap
       }
+    }
+  }
+
+  // The list has each of the month's estimates once, and nothing else.
+  claim if succeeds {
+    are_in_order(result.estimates) and every name: Text, period: Period {
+      is_listed(result.estimates, name, period)
+        == (periods.has(period) and @lacks_reading(name, period))
     }
   }
 

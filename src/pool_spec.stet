@@ -11,6 +11,10 @@ spec fn Site.has_gap(self, period: Period, estimate: Bool) -> Bool {
   }
 }
 
+spec fn Pool.lacks_reading(self, name: Str, period: Period) -> Bool {
+  @sites.get(name) is some(site) and site.promises.has(period) and not site.readings.has(period)
+}
+
 // Whether no site has a real reading in the month.
 spec fn Pool.is_unread(self, month: time.YearMonth) -> Bool {
   every _, site in @sites {
@@ -148,6 +152,49 @@ pub proof fn a_site_is_fairly_judged(
 
   outputs_match_sites(pool, period, estimate, pool.site_names())
   prove pool.output_of(breakdown.sites[i], period, estimate) == breakdown.outputs[i]
+}
+
+// A real reading is settled as it is. Only a missing one is estimated, and only on request. The
+// estimate is the most that the site's promise and its orders allow, and has no part in the miss.
+pub proof fn only_a_missing_reading_is_estimated(
+  pool: Pool,
+  period: Period,
+  estimate: Bool,
+  breakdown: Breakdown,
+  i: Size,
+) {
+  require pool.breakdown(period, estimate) returns some(found) and found == breakdown
+  require i < breakdown.sites.size
+
+  spec output = breakdown.outputs[i]
+  spec share = breakdown.half_hour.shares[i]
+
+  claim pool.sites.get(breakdown.sites[i]) is some(site) and match site.readings.get(period) {
+    some(reading) => output.metered == reading.metered
+      and output.battery == reading.battery
+      and share.role is not :estimated
+    none => estimate
+      and site.is_most_allowed(period, output.metered)
+      and output.battery == 0
+      and share.role is :estimated
+      and share.error == 0
+      and share.penalty == 0
+      and share.saved == 0
+  }
+
+  outputs_match_sites(pool, period, estimate, pool.site_names())
+  prove pool.output_of(breakdown.sites[i], period, estimate) == breakdown.outputs[i]
+}
+
+// Whether `kwh` is the least of the site's promise and the limits that are in force.
+spec fn Site.is_most_allowed(self, period: Period, kwh: Kwh) -> Bool {
+  promised = @promises.get(period) else return false
+  kwh <= promised
+    and every order in @shutdowns {
+      if order.from <= period < order.until { kwh <= order.limit }
+    }
+    and (kwh == promised
+      or any order in @shutdowns { order.from <= period < order.until and kwh == order.limit })
 }
 
 // Whether none of the owner's sites caused a half hour's miss.
