@@ -368,10 +368,8 @@ fn Pool.estimates_in(self, periods: [Period]) -> List<EstimatedRun> {
     is_listed(result, name, period) == (periods.has(period) and @lacks_reading(name, period))
   }
 
-  prove is_rising(@site_names())
   var runs = List<EstimatedRun>()
   for place, name in @sites.keys().sorted() {
-    invariant are_in_order(runs)
     invariant every run in runs { place > 0 and run.site <= @site_names()[place - 1] }
     invariant every other: Text, period: Period {
       is_listed(runs, other, period)
@@ -383,7 +381,6 @@ fn Pool.estimates_in(self, periods: [Period]) -> List<EstimatedRun> {
     spec earlier_sites = runs
     site = @sites.get(name) else panic("that's one of its keys")
     for done, period in periods {
-      invariant are_in_order(runs)
       invariant every run in runs {
         run.site < name or (run.site == name and run.last.number < periods[0].number + done)
       }
