@@ -3,7 +3,8 @@
 A library, with a small command, that divides a solar pool's earnings and forecast penalties among
 its rooftops. Each half hour, surpluses offset shortages, the sites that erred in the costly
 direction share the grid's penalty, and batteries are credited with the penalty that they saved.
-Each month is closed in whole yen, under the owners' contracts. NOTES.md has the detailed rules.
+Each month is closed in whole yen, under the owners' contracts. A month that lacks readings can be
+paid on estimates, and corrected when they arrive. NOTES.md has the detailed rules.
 
 ## Shutdown orders
 
@@ -101,17 +102,88 @@ anything wrong in the contracts or sites.
 
 A full month of 10,000 sites, which is 1 GB of CSV, takes about 10 seconds and 2 GB of memory. Each
 half hour looks through all of a site's orders, so with a separate order for every site and half
-hour, it takes about a minute.
+hour, it takes about a minute. A correction settles two months in turn, so it takes twice as long,
+in the same memory.
+
+## Paying on estimates, and correcting the month
+
+A missing reading stops `statement` and `explain`, unless you give them `--estimate`. Then a site
+that has a promise and no reading is taken to have sent its promise, or the lowest limit in force if
+that's less, with nothing from its battery. `explain` gives it the role `estimated`, and a statement
+ends with a list of its estimates. A row whose `kwh` and `battery_kwh` are both empty is a missing
+reading too, but it needs a promise, and can't be a second row for its site and half hour. Nothing
+else is estimated, and a month without one real reading is refused.
+
+**Estimates are provisional for every owner,** and not just those on the list. An estimate makes no
+error, but the real reading usually does. That changes the pool's miss, and so everyone's penalties
+and battery rewards. Here the barn's meter was out when April was paid:
+
+    $ cp -r example tmp/paid
+    $ grep -v aoki-barn example/readings.csv > tmp/paid/readings.csv
+    $ tmp/main statement tmp/paid 2027-04 --estimate
+    Statement for 2027-04, in yen: 3 half hours
+
+    Owner  Sales  Fee  Battery reward  Penalty  Absorbed  Payment
+    Aoki     714  -35               0        0         0      679
+    Baba     803  -40               0      -21         0      742
+    Chiba    356  -26              79       -2         0      407
+
+    Owner  Misses caused  Misses softened  Excused kWh
+    Aoki               0                0        0.000
+    Baba               1                0       40.000
+    Chiba              1                1        0.000
+
+    Sales to the grid    1,873
+    Grid's penalty         -23
+    Net settlement       1,850
+
+    Fees                   101
+    Battery rewards        -79
+    Absorbed under caps      0
+    Aggregator's share      22
+    Owners' payments     1,828
+
+    Estimated site  Owner  First             Last              Half hours     kWh
+    aoki-barn       Aoki   2027-04-10T11:30  2027-04-10T12:30           3  60.000
+
+Keep a copy of the folder that you paid on. When the readings arrive, `correct PAID FOLDER MONTH`
+compares that copy with today's records, any of which may differ. Baba's own readings haven't
+changed, but Baba now shares the penalty for a shortage that the estimate hid:
+
+    $ tmp/main correct tmp/paid example 2027-04
+    Correction for 2027-04, in yen
+
+    Owner  Sales  Fee  Battery reward  Penalty  Absorbed  Correction  Paid  Now
+    Aoki    -183    9               0     -280        80        -374   679  305
+    Baba       0    0               0     -116         0        -116   742  626
+    Chiba      0    0               0        2         0           2   407  409
+
+    Total               Correction   Paid    Now
+    Net settlement            -577  1,850  1,273
+    Aggregator's share         -89     22    -67
+    Owners' payments          -488  1,828  1,340
+
+Correction is what an owner is still owed, or must give back if it's negative. Each folder is
+settled as a whole month, under its own contracts, and an owner who's absent from one has zeros
+there. PAID is always settled with estimates. FOLDER gets them only with `--estimate`, and then
+they're listed, so a final correction can't hide a gap. If a folder is refused, the message names
+it, and if both are, it's about PAID.
+
+The command writes to neither folder, and keeps no record of what was paid. So after each
+correction, keep a copy of FOLDER as the next PAID. An older copy would pay the same correction
+twice.
 
 ## The library
 
 To use it in your own program, run `stet add PATH/src solar/pool` there, where PATH is this folder.
 Start from src/pool.stet, which reads no files. To settle a single half hour from plain values, use
-`settle` in src/half_hour.stet.
+`settle` in src/half_hour.stet. A pool's `statement` and `breakdown` take `estimate: true`, and
+`correct` compares two statements of a month.
 
 ```stet
 import solar/pool { Pool, Reading }
 import solar/pool/contract { Contract }
+import solar/pool/correction { correct }
 import solar/pool/half_hour { Prices }
 import solar/pool/period { Period }
 
@@ -127,13 +199,24 @@ test "an owner is paid for 4 kWh, less the fee and a capped penalty" {
   statement = roofs.statement(noon.date().year_month())
   expect statement.owners[0].earnings.payment == 40 - 2 - 9
   expect statement.aggregator.absorbed == 30 - 9
+
+  // The next half hour is paid on an estimate of 5 kWh, and turns out to be 6.
+  later = Period.parse("2027-04-10T12:30") else panic("that's a half hour")
+  roofs.add_prices(later, Prices { energy: 10, shortage: 30, surplus: 5 })
+  roofs.add_promise("barn", later, 5)
+  paid = roofs.statement(noon.date().year_month(), estimate: true)
+  expect paid.estimates.map(run => (run.first, run.half_hours(), run.kwh)) == [(later, 1, 5)]
+
+  roofs.add_reading("barn", later, Reading { metered: 6 })
+  corrected = correct(paid, roofs.statement(noon.date().year_month()))
+  expect corrected.owners[0].change.payment == 10 - 1
 }
 ```
 
 ## What's proved, and what's tested
 
-The proofs run from the records that go into a `Pool` to the statements and breakdowns it gives.
-src/pool_spec.stet defines the terms that the pool's claims use.
+The proofs run from the records that go into a `Pool` to the statements and breakdowns it gives,
+with or without estimates. src/pool_spec.stet defines the terms that the pool's claims use.
 
 Proved of a pool's records:
 - A record is kept as given, under its own owner, site or half hour, and changes no other. It's
@@ -141,9 +224,13 @@ Proved of a pool's records:
   after it starts, except that an order may be repeated. A refusal changes nothing.
 - A half hour is settled at its own prices. Each site that has a reading for it is there once, with
   its own promise and reading, under the lowest of its own orders that are in force.
-- A breakdown is refused just when a site has only one of its promise and its reading, or when sites
-  took part and the half hour has no prices or is over the size limit. A statement is refused just
-  when one of its month's half hours is.
+- A real reading is never replaced. With estimates, each site that has a promise and no reading is
+  there once too, at the least of its promise and its limits in force, with nothing from its
+  battery. Its role is "estimated", and no other site's is.
+- A breakdown is refused just when a site has a reading and no promise, or without estimates a
+  promise and no reading, or when sites took part and the half hour has no prices or is over the
+  size limit. A statement is refused just when one of its month's half hours is, or with estimates
+  when the month has no real reading.
 
 Proved of each half hour that's settled, in a breakdown or a statement:
 - A site's sales are what it sent, at the price of energy.
@@ -163,6 +250,8 @@ Proved of each half hour that's settled, in a breakdown or a statement:
   that worked against the miss that there would have been without those kWh share it in proportion,
   to within ¥0.00001, and the others get nothing. None gets more than the grid charges for a miss of
   the energy that it made up.
+- An estimate makes no error, pays no penalty and earns no battery credit. The pool's miss, its
+  penalty and its batteries' saving are what they'd be without the estimated sites.
 
 Proved of each month's statement:
 - It covers each half hour of the calendar month once. The grid's sales and penalty are their
@@ -176,6 +265,16 @@ Proved of each month's statement:
   sites caused no miss pays none.
 - An owner's fee and reward are their own contract's percentages, rounded down, of their sales, if
   those are positive, and of their own batteries' credits.
+- Its list of estimates covers just the month's half hours in which a site has a promise and no
+  reading. The runs are in order of site and time, and no two overlap or could be joined.
+
+Proved of a correction between two of those statements:
+- It has one line for each owner in either, in order of name. Each of an owner's paid figures and
+  its change add up to today's, with zeros where the owner is absent. So do the aggregator's share
+  and the net settlement. So in a chain, where each correction starts from the statement that the
+  last one ended with, the first payment and the corrections add up to the latest statement.
+- The changes in the owners' total payments and the aggregator's share add up to the change in the
+  net settlement. It lists the same estimates as today's statement.
 
 Proved of the command's choice of rows, once it has read their times:
 - It chooses to leave out a row just when its start is valid and wasn't asked for, and an order just
@@ -185,11 +284,15 @@ Where the proofs stop:
 - Who gets a spare yen, or a spare ¥0.00001, is only tested, and so is the reason that a refusal
   gives. Statements and breakdowns are compared with a plain model, on generated pools that have
   absent sites, long and overlapping orders, lost records and half hours in other months.
+- Four things about estimates and corrections are only tested, on the same pools: each run's owner
+  and kWh; that every owner's penalty and reward are, to the yen, what they'd be without the
+  estimated sites; that a month with no gap has the same statement with estimates as without, which
+  `correct` relies on to settle PAID; and that a correction's lines add up to "Owners' payments".
 - The rest of the command is only tested, with examples, generated files, reads that fail and a full
-  month of 1,000 sites. That covers reading the files, printing and exit codes. So it's only tested
-  that a row that's left out changes no answer, and that no other is skipped, with generated rows
-  that may hold anything. Reading a time from text is only tested too, in the command and the
-  library.
+  month of 1,000 sites. That covers reading the files, blank readings, which folder gets estimates,
+  printing and exit codes. So it's only tested that a row that's left out changes no answer, and
+  that no other is skipped, with generated rows that may hold anything. Reading a time from text is
+  only tested too, in the command and the library.
 - The proofs are about calls that return. Overflow is checked at run time, where it would stop the
   program. That the size limit keeps a month from overflowing is only tested.
 - They rely on the claims of Stet's own libraries, such as those for dates and for splitting money.

@@ -5,6 +5,8 @@ import ./units { Kwh }
 const example = embed "../example/"
 const expected_statement: Str = embed "../test/statement.out"
 const expected_breakdown: Str = embed "../test/explain.out"
+const expected_estimated: Str = embed "../test/estimated.out"
+const expected_correction: Str = embed "../test/correction.out"
 const april = "statement pool 2027-04"
 const explain_noon = "explain pool 2027-04-10T12:00"
 
@@ -743,5 +745,16 @@ test "a correction names the folder that's refused, and PAID if both are" with s
     }
 
     expect run_command("correct may07 pool 2027-04") == refusal("pool: {no_readings}")
+  })
+}
+
+test "the example, paid without the barn's readings and then corrected" with scenarios {
+  with_example(() => {
+    copy_pool_to("paid")
+    early = contents_of("readings.csv").lines().filter(line => not line.contains("aoki-barn"))
+    write_file("paid/readings.csv", early.join("\n"))
+    expect run_command("statement paid 2027-04 --estimate")
+      == CommandResult { stdout: expected_estimated }
+    expect run_command("correct paid pool 2027-04") == CommandResult { stdout: expected_correction }
   })
 }

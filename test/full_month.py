@@ -43,7 +43,7 @@ def is_missing(site, period):
 
 def run(*arguments):
     command = [os.environ["PROGRAM"], *arguments, "2027-05"]
-    return subprocess.run(command, check=True, stdout=subprocess.PIPE, text=True).stdout.replace(",", "")
+    return subprocess.check_output(command, text=True).replace(",", "")
 
 
 def rows_of(table):
