@@ -103,7 +103,8 @@ anything wrong in the contracts or sites.
 A full month of 10,000 sites, which is 1 GB of CSV, takes about 10 seconds and 2 GB of memory. Each
 half hour looks through all of a site's orders, so with a separate order for every site and half
 hour, it takes about a minute. A correction settles two months in turn, so it takes twice as long,
-in the same memory.
+in the same memory. The longest list of estimates, with every other reading missing, brings a
+statement to 30 seconds and 4 GB.
 
 ## Paying on estimates, and correcting the month
 

@@ -717,9 +717,9 @@ test "a final correction can't hide a gap" with scenarios {
     expect run_command("statement pool 2027-04") == refusal(gap)
     expect run_command("correct may07 pool 2027-04") == refusal("pool: {gap}")
     add_readings("barn", [("12:30", ",")])
-    expect run_command("correct may07 pool 2027-04") == refusal(
-      "pool: readings.csv: line 17: kwh: is empty, but must be a number with at most 3 decimal places"
-    )
+    empty = "kwh: is empty, but must be a number with at most 3 decimal places"
+    expect run_command("correct may07 pool 2027-04")
+      == refusal("pool: readings.csv: line 17: {empty}")
   })
 }
 
