@@ -26,6 +26,7 @@ None.
 11. A real reading is never replaced, and no estimate goes unlisted.
 12. However often a month is corrected, its first payment and corrections add up to the latest
     statement, to the yen, for each owner and the aggregator.
+13. A real reading is paid in full, whatever its owner's estimate percentage.
 
 ## Other rules
 
@@ -53,9 +54,14 @@ None.
 - A site with neither a promise nor a reading takes no part in that half hour. If it has just one of
   them, or the half hour has no prices, nothing is settled, except that a missing reading is
   estimated on request. A repeated record is refused too.
-- An estimate is the site's promise, or the lowest limit in force if that's less, with nothing from
-  its battery. It's settled like any reading, so it needs prices, counts toward the size limit, and
-  can be negative. A half hour that's all estimates counts in the statement's title.
+- An estimate is its owner's percentage of the site's promise, rounded down to 0.001 kWh, or the
+  lowest limit in force if that's less, with nothing from its battery. A promise of zero or less is
+  taken in full. A contract that gives no percentage has 100.
+- The part of a promise that the percentage leaves out is neither a shortage nor excused. An order
+  excuses an estimated site the part of its whole promise above the limit, whatever the percentage.
+- An estimate is settled like any reading, so it needs prices, counts toward the size limit at its
+  own size, and can be negative. The percentage applies at a negative price too, where it lowers
+  what the owner is charged. A half hour that's all estimates counts in the statement's title.
 - With estimates, a reading whose two figures are both empty is missing. Its row is refused if its
   site is unknown, or has no promise or another row for that half hour.
 - With estimates, a month without one real reading is refused as having no readings, even if it
