@@ -59,7 +59,7 @@ internal fn Contract.earnings(self, sales: Yen, penalty: Yen, saved: ExactYen) -
   Earnings { sales, fee, battery_reward, penalty, absorbed: penalty - charged, payment }
 }
 
-fn percent_of<D: Decimal>(amount: D, percent: Percent) -> D {
+internal fn percent_of<D: Decimal>(amount: D, percent: Percent) -> D {
   amount.mul_div(percent.units, hundred_percent.units, :floor)
     else panic("a part fits where the whole does")
 }

@@ -2,6 +2,7 @@
 
 pub module
 
+import ./contract { Percent, percent_of }
 import ./shares { divide, is_proportional }
 import ./units { ExactYen, Kwh, YenPerKwh, value_of }
 
@@ -19,12 +20,15 @@ pub data Output {
   battery: Kwh = 0,      // The part of `metered` that came from its battery. Charging is negative.
   limit: Limit? = none,  // The most that a shutdown order let it send, if it was under one.
   is_estimate: Bool = false,
-} where not is_estimate or (metered == min(promised, limit else promised) and battery == 0)
+}
+  where not is_estimate
+    or (min(promised, 0) <= metered <= min(promised, limit else promised) and battery == 0)
 
-// Stands in for a missing reading. The site is taken to have sent all that it promised and was
-// allowed to.
-pub fn Output.estimate(promised: Kwh, limit: Limit?) -> Output {
-  Output { promised, metered: min(promised, limit else promised), limit, is_estimate: true }
+// Stands in for a missing reading. The site is taken to have sent `percent` of its promise, as far
+// as it was allowed to. A promise to draw energy is taken in full.
+pub fn Output.estimate(promised: Kwh, limit: Limit?, percent: Percent = 100) -> Output {
+  expected = if promised > 0 { percent_of(promised, percent) } else { promised }
+  Output { promised, metered: min(expected, limit else expected), limit, is_estimate: true }
 }
 
 // What a site's error did to the pool's miss. `offset` is an error in a half hour when the pool as
@@ -109,7 +113,10 @@ fn Output.target(self) -> Kwh {
   if limit == 0 { min(lowered, @metered) } else { lowered }
 }
 
-fn Output.error(self) -> Kwh { @metered - @target() }
+// An estimate may be below its target, but nobody knows that the site was short.
+fn Output.error(self) -> Kwh {
+  if @is_estimate { 0 } else { @metered - @target() }
+}
 
 // A battery that kept to the site's promise, or only made up for its own panels, did nothing for
 // the rest of the pool. Nor may a site gain a reward by breaking an order.
@@ -249,7 +256,8 @@ pub fn settle(outputs: [Output], prices: Prices) -> HalfHour fails TooLarge {
   claim if succeeds {
     every i, share in result.shares {
       share.error == outputs[i].error()
-        and share.error == outputs[i].metered - (outputs[i].promised - share.excused)
+        and (outputs[i].is_estimate
+          or share.error == outputs[i].metered - (outputs[i].promised - share.excused))
         and share.sales.units == outputs[i].metered.units * prices.energy.units
     }
   }
@@ -271,12 +279,18 @@ pub fn settle(outputs: [Output], prices: Prices) -> HalfHour fails TooLarge {
     }
   }
 
-  // An estimate is shown as one. It has no part in the miss, the penalty or the batteries' saving.
+  // An estimate is shown as one. It has no part in the miss, the penalty or the batteries' saving,
+  // and its size doesn't change what's excused.
   claim if succeeds {
     every i, share in result.shares {
       (share.role is :estimated) == outputs[i].is_estimate
         and if outputs[i].is_estimate {
-          share.error == 0 and share.by_battery == 0 and share.penalty == 0 and share.saved == 0
+          share.error == 0
+            and share.by_battery == 0
+            and share.penalty == 0
+            and share.saved == 0
+            and share.excused
+              == max(outputs[i].promised - (outputs[i].limit else outputs[i].promised), 0)
         }
     }
   }

@@ -121,6 +121,43 @@ test "an estimate is the promise, or the limit if that's less, and makes no erro
   }
 }
 
+test "an estimate at a percentage is rounded down, and the rest is neither short nor excused" {
+  (promised, percent, limit, sent, excused): (Kwh, Percent, Limit?, Kwh, Kwh) = each(
+    (10, 90, none, 9, 0),
+    (10, 90, 6, 6, 4),
+    (10, 90, 9.5, 9, 0.5),
+    (10, 90, 0, 0, 10),
+    (10, 0, none, 0, 0),
+    (12.345, 90, none, 11.11, 0),
+    (0.001, 99.99, none, 0, 0),
+    (0, 90, none, 0, 0),
+    (-2, 90, none, -2, 0),
+    (-2, 0, 0, -2, 0),
+  )
+
+  estimate = Output.estimate(promised, limit, percent)
+  expect (estimate.metered, estimate.battery) == (sent, 0)
+  other = with_battery(5, each(0, 5, 9), 2)
+  expect settle([estimate, other], prices).shares == [
+    Share {
+      error: 0,
+      excused,
+      by_battery: 0,
+      role: :estimated,
+      sales: value_of(sent, 10),
+      penalty: 0,
+      saved: 0,
+    },
+    settle([other], prices).shares[0],
+  ]
+}
+
+test "the largest promises are estimated without overflow, and then refused" {
+  promised = Kwh.units(each(Int.max_value(), Int.min_value()))
+  estimate = Output.estimate(promised, none, each(0, 99.99, 100))
+  expect settle([estimate], prices) fails TooLarge {}
+}
+
 test "a half hour with no sites is empty" { expect settle([], prices).penalty == 0 }
 
 test "a half hour may be worth up to ten billion yen" {
