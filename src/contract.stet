@@ -13,6 +13,7 @@ pub data Contract {
   fee_percent: Percent,  // The aggregator's part of the owner's sales.
   battery_percent: Percent,  // The owner's part of the penalty that their batteries saved.
   penalty_cap: Cap?,  // The most that the owner pays in penalties in a month, for all their sites.
+  estimate_percent: Percent = 100,  // How much of a promise stands in for a missing reading.
 }
 
 pub data Earnings {

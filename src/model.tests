@@ -35,7 +35,9 @@ data Slot {
   unread: List<SiteNumber>,
 }
 
-data Terms { fee: BasisPoints, reward: BasisPoints, cap: u8? }
+// A contract with no `estimated` doesn't set its percentage for estimates.
+data Terms { fee: BasisPoints, reward: BasisPoints, cap: u8?, estimated: BasisPoints? }
+
 data Order { site: SiteNumber, from: u8, length: Length, limit: u8 }
 
 // Where the slots fall. The last two leave some of them outside May.
@@ -85,6 +87,10 @@ fn World.parts(self, n: Int) -> List<Part> {
 
     is_estimate = @is_estimated(n, site)
     var allowed = wh(row.promised)
+    if allowed > 0 and @terms[@owner_of_site[site]].estimated is some(basis_points) {
+      allowed = allowed * basis_points / 10_000
+    }
+
     for limit in limits {
       if limit < allowed { allowed = limit }
     }
@@ -109,7 +115,9 @@ fn Part.excused(self) -> Int {
   if limit == 0 { max(above_limit, shortage) } else { above_limit }
 }
 
-fn Part.error(self) -> Int { @metered - @promised + @excused() }
+fn Part.error(self) -> Int {
+  if @is_estimate { 0 } else { @metered - @promised + @excused() }
+}
 
 fn Part.by_battery(self) -> Int {
   if @limit is some(limit) and @metered > limit { return 0 }
@@ -296,12 +304,18 @@ fn World.shutdown(self, first_slot: Int, length: Int, limit: u8) -> Shutdown {
 fn World.pool(self, lost: [Problem] = []) -> Pool {
   var pool = Pool.new()
   for owner, own in reverse @terms {
-    pool.add_contract(Contract {
+    var terms = Contract {
       owner: "owner {owner}",
       fee_percent: contract.Hundredths.units(own.fee),
       battery_percent: contract.Hundredths.units(own.reward),
       penalty_cap: if own.cap is some(cap) { Yen(cap) } else { none },
-    })
+    }
+
+    if own.estimated is some(basis_points) {
+      terms.estimate_percent = contract.Hundredths.units(basis_points)
+    }
+
+    pool.add_contract(terms)
   }
 
   for site, owner in reverse @owner_of_site { pool.add_site("site {site}", "owner {owner}") }
@@ -468,6 +482,30 @@ test "estimates change nothing in a month that has all its readings" (drawn: Wor
   pool = World { ..drawn, estimate: false }.pool()
   statement = pool.statement(may)
   if statement.half_hours > 0 { expect pool.statement(may, estimate: true) == statement }
+}
+
+fn World.with_percentages(self, estimated: BasisPoints?) -> World {
+  var world = copy self
+  for edit own in world.terms { own.estimated = estimated }
+  world
+}
+
+test "a percentage changes only what estimates sell, and 100 changes nothing" (drawn: World) {
+  world = World { ..drawn, estimate: true }
+  (lowered, unset) = (world.pool(), world.with_percentages(none).pool())
+  for n in 0..world.slots.size {
+    shares = lowered.breakdown(world.period(n), estimate: true)?.half_hour.shares else []
+    in_full = unset.breakdown(world.period(n), estimate: true)?.half_hour.shares else []
+    expect shares.size == in_full.size
+    for i, share in shares {
+      sales = if share.role is :estimated { share.sales } else { in_full[i].sales }
+      expect share == Share { ..in_full[i], sales }
+    }
+  }
+
+  if world.is_unread() { return }
+  expect world.with_percentages(10_000).pool().statement(may, estimate: true)
+    == unset.statement(may, estimate: true)
 }
 
 type NameNumber = Int where 0 <= it < 5

@@ -8,7 +8,7 @@ pub module
 part pool_spec, pool_lemmas
 
 import time
-import ./contract { Contract }
+import ./contract { Contract, Percent }
 import ./estimates { EstimatedRun, add_estimate, are_in_order, is_listed }
 import ./half_hour { HalfHour, Limit, Output, Prices, Share, TooLarge, is_too_large, settle }
 import ./ledger { Account, Ledger, shares_of }
@@ -220,8 +220,12 @@ fn Site.limit_in(self, period: Period) -> Limit? {
   in_force.min_by(order => order.limit)?.limit
 }
 
-// A site, with the index of its owner's account.
-type Member { name: Text, site: read Site, account: Size }
+fn Pool.estimate_percent(self, site: Site) -> Percent {
+  @contracts.get(site.owner)?.estimate_percent else panic("a site's owner has a contract")
+}
+
+// A site, with the index of its owner's account, and its owner's percentage for estimates.
+type Member { name: Text, site: read Site, account: Size, estimate_percent: Percent }
 
 // Returns none if the site took no part in the period. A gap in just one of its records is refused,
 // unless it's to be estimated, since taking it for 0 would charge the owner for someone else's lost
@@ -230,7 +234,8 @@ fn Member.output_in(self, period: Period, estimate: Bool) -> Output? {
   match (@site.promises.get(period), @site.readings.get(period)) {
     (none, none) => none
     (none, some(_)) => fail Problem.missing_promise(@name, period)
-    (some(promised), none) if estimate => Output.estimate(promised, @site.limit_in(period))
+    (some(promised), none) if estimate =>
+      Output.estimate(promised, @site.limit_in(period), @estimate_percent)
     (some(_), none) => fail Problem.missing_reading(@name, period)
     (some(promised), some(reading)) => Output {
       promised,
@@ -267,7 +272,7 @@ fn Pool.members(self) -> List<Member> {
   for name in @sites.keys().sorted() {
     site = @sites.get(name) else panic("that's one of its keys")
     account = accounts.get(site.owner) else panic("a site's owner has a contract")
-    members.push(Member { name, site, account })
+    members.push(Member { name, site, account, estimate_percent: @estimate_percent(site) })
   }
 
   members
@@ -380,6 +385,7 @@ fn Pool.estimates_in(self, periods: [Period]) -> List<EstimatedRun> {
 
     spec earlier_sites = runs
     site = @sites.get(name) else panic("that's one of its keys")
+    percent = @estimate_percent(site)
     for done, period in periods {
       invariant every run in runs {
         run.site < name or (run.site == name and run.last.number < periods[0].number + done)
@@ -393,7 +399,7 @@ fn Pool.estimates_in(self, periods: [Period]) -> List<EstimatedRun> {
 
       if site.readings.has(period) { continue }
       promised = site.promises.get(period) else continue
-      kwh = Output.estimate(promised, site.limit_in(period)).metered
+      kwh = Output.estimate(promised, site.limit_in(period), percent).metered
       add_estimate(edit runs, name, site.owner, period, kwh)
     }
   }

@@ -171,6 +171,34 @@ test "an estimate counts toward the size limit" {
   expect pool.statement(april, estimate: true) fails :too_large(_)
 }
 
+test "an estimate counts toward the size limit at its own size" {
+  var pool = pool_of(["a"])
+  pool.add_contract(Contract { ..terms("b"), estimate_percent: 50 })
+  pool.add_site("b", "b")
+  pool.add_output("a", noon(), 0, 0)
+  pool.add_promise("b", noon(), 200_000_000)
+  expect pool.statement(april, estimate: true).sales == 1_000_000_000
+}
+
+test "each site is estimated at its own owner's percentage, rounded down in each half hour" {
+  var pool = pool_of(["unset"])
+  for (owner, estimate_percent) in [("half", Percent(50)), ("nothing", Percent(0))] {
+    pool.add_contract(Contract { ..terms(owner), estimate_percent })
+    pool.add_site(owner, owner)
+  }
+
+  for period in [noon(), at("04-10T12:30")] { pool.add_prices(period, prices) }
+  for site in ["half", "nothing", "unset"] {
+    pool.add_output(site, at("04-10T11:30"), 7, 7)
+    for period in [noon(), at("04-10T12:30")] { pool.add_promise(site, period, 1.001) }
+  }
+
+  statement = pool.statement(april, estimate: true)
+  expect statement.estimates.map(run => "{run.site} {run.half_hours()} {run.kwh}")
+    == ["half 2 1.000", "nothing 2 0.000", "unset 2 2.002"]
+  expect statement.owners.map(line => line.earnings.payment) == [70 + 10, 70, 70 + 20]
+}
+
 type Sign = Int where -1 <= it <= 1
 
 data Roof { promised: Sign, metered: Sign, battery: Kwh, is_stopped: Bool }
