@@ -14,6 +14,9 @@ data ContractRow is Csv {
   penalty_cap: Cap?,
 }
 
+// contracts.csv may lack this column.
+data EstimateRow is Csv { estimate_percent: Percent? }
+
 data SiteRow is Csv { site: Text, owner: Text }
 
 data PricesRow is Csv {
@@ -125,6 +128,14 @@ fn invalid_line(name: Str, line: Int, reason: Str) -> BadFile {
   BadFile { name, reason: "line {line}: {reason}" }
 }
 
+fn decode_contract(rows: csv.LineReader) -> Contract {
+  ContractRow { owner, fee_percent, battery_percent, penalty_cap } = rows.decode<ContractRow>()
+  var terms = Contract { owner, fee_percent, battery_percent, penalty_cap }
+  optional = rows.decode<EstimateRow>(csv.RecordOptions { allow_missing: ["estimate_percent"] })
+  if optional.estimate_percent is some(percent) { terms.estimate_percent = percent }
+  terms
+}
+
 fn is_blank_reading(rows: csv.LineReader) -> Bool {
   rows.get("kwh") == "" and rows.get("battery_kwh") == ""
 }
@@ -158,9 +169,8 @@ fn read_readings(edit loaded: Pool, folder: Path, asked: Span, estimate: Bool) {
 pub fn read_pool(folder: Path, first: Period, last: Period, estimate: Bool = false) -> Pool {
   asked = Span { first, last }
   var loaded = Pool.new()
-  each_row<ContractRow>(folder, "contracts.csv", :all, row => {
-    ContractRow { owner, fee_percent, battery_percent, penalty_cap } = row
-    loaded.add_contract(Contract { owner, fee_percent, battery_percent, penalty_cap })
+  each_raw_row<ContractRow>(folder, "contracts.csv", :all, rows => {
+    loaded.add_contract(decode_contract(rows))
   })
 
   each_row<SiteRow>(folder, "sites.csv", :all, row => loaded.add_site(row.site, row.owner))

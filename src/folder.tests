@@ -24,6 +24,7 @@ data Order { site: SiteNumber, from: Start, length: Length, limit: u8 }
 
 data Records {
   caps: [u8?; site_count],
+  percents: [Percent?; site_count]? = none,  // If this is none, the contracts lack that column.
   half_hours: [HalfHour; half_hour_count],
   orders: List<Order>,
   estimate: Bool = false,
@@ -44,7 +45,8 @@ fn write_line(name: Str, line: Str) {
 
 // Writes each record to the folder "pool", and adds it to the pool that it returns.
 fn Records.write(self) -> Pool {
-  write_line("contracts", "owner,fee_percent,battery_percent,penalty_cap")
+  column = if @percents is none { "" } else { ",estimate_percent" }
+  write_line("contracts", "owner,fee_percent,battery_percent,penalty_cap{column}")
   write_line("sites", "site,owner")
   write_line("prices", "start,energy,shortage,surplus")
   write_line("promises", "site,start,kwh")
@@ -55,8 +57,15 @@ fn Records.write(self) -> Pool {
   for site, cap in @caps {
     owner = "owner {site}"
     penalty_cap: Cap? = if cap is some(yen) { units.Yen(yen) } else { none }
-    write_line("contracts", "{owner},7.5,40,{cell(penalty_cap)}")
-    whole.add_contract(Contract { owner, fee_percent: 7.5, battery_percent: 40, penalty_cap })
+    var terms = Contract { owner, fee_percent: 7.5, battery_percent: 40, penalty_cap }
+    var line = "{owner},7.5,40,{cell(penalty_cap)}"
+    if @percents is some(percents) {
+      terms.estimate_percent = percents[site] else 100
+      line += ",{cell(percents[site])}"
+    }
+
+    write_line("contracts", line)
+    whole.add_contract(terms)
     write_line("sites", "site {site},{owner}")
     whole.add_site("site {site}", owner)
   }
