@@ -41,6 +41,11 @@ def is_missing(site, period):
     return site % 10 == 0 or (site % 10 == 1 and period % 6 < 4)
 
 
+def estimate_percent(owner):
+    """The contract's cell, and what it means in hundredths of a percent."""
+    return [("", 10_000), ("90", 9000), ("62.55", 6255), ("0", 0), ("100", 10_000)][owner // 10 % 5]
+
+
 def run(*arguments):
     command = [os.environ["PROGRAM"], *arguments, "2027-05"]
     return subprocess.check_output(command, text=True).replace(",", "")
@@ -50,8 +55,10 @@ def rows_of(table):
     return [[int(cell) for cell in line.split()[1:]] for line in table.splitlines()[1:]]
 
 
-with create("contracts.csv", "owner,fee_percent,battery_percent,penalty_cap") as contracts:
-    contracts.writelines(f"owner-{owner},6.5,40,{CAP}\n" for owner in range(OWNERS))
+terms = "fee_percent,battery_percent,penalty_cap,estimate_percent"
+with create("contracts.csv", f"owner,{terms}") as contracts:
+    for owner in range(OWNERS):
+        print(f"owner-{owner},6.5,40,{CAP},{estimate_percent(owner)[0]}", file=contracts)
 with create("sites.csv", "site,owner") as sites:
     sites.writelines(f"site-{site},owner-{site % OWNERS}\n" for site in range(SITES))
 with create("shutdowns.csv", "site,from,until,limit_kwh") as shutdowns:
@@ -95,7 +102,8 @@ with (
             if is_missing(site, period):
                 early_readings.write(f"site-{site},{start},,\n" if period % 2 else "")
                 estimated_half_hours += 1
-                estimated_wh += promised if limit is None else min(promised, limit)
+                expected = promised * estimate_percent(site % OWNERS)[1] // 10_000
+                estimated_wh += expected if limit is None else min(expected, limit)
             else:
                 early_readings.write(reading)
         penalty += -miss * shortage if miss < 0 else miss * surplus
