@@ -22,7 +22,8 @@ spec fn Pool.is_unread(self, month: time.YearMonth) -> Bool {
   }
 }
 
-// A site's own promise and reading, or else its estimate, under the lowest of its own orders.
+// A site's own promise and reading, or else its estimate at its own owner's percentage, under the
+// lowest of its own orders.
 spec fn Pool.output_of(self, name: Text, period: Period, estimate: Bool) -> Output? {
   site = try @sites.get(name)
   promised = try site.promises.get(period)
@@ -31,7 +32,8 @@ spec fn Pool.output_of(self, name: Text, period: Period, estimate: Bool) -> Outp
     return Output { promised, metered: reading.metered, battery: reading.battery, limit }
   }
 
-  if estimate { Output.estimate(promised, limit) } else { none }
+  percent = (try @contracts.get(site.owner)).estimate_percent
+  if estimate { Output.estimate(promised, limit, percent) } else { none }
 }
 
 spec fn Pool.site_names(self) -> [Text] { @sites.keys().sorted() }
@@ -42,6 +44,7 @@ spec fn Pool.has_members(self, members: [Member]) -> Bool {
     member.name == @site_names()[i]
       and @sites.get(member.name) is some(site)
       and identical(member.site, site)
+      and @contracts.get(site.owner)?.estimate_percent == member.estimate_percent
   }
 }
 
@@ -99,7 +102,8 @@ spec fn Pool.shares_owned(self, owner: Text, period: Period, estimate: Bool) -> 
 }
 
 // What an owner would check of a share, straight from the site's records. It doesn't use
-// `output_of`, so that one slip can't change both.
+// `output_of`, so that one slip can't change both. Whatever an estimate's size, its site is judged
+// as if it had sent all that it promised and was allowed to.
 spec fn Site.is_fairly_judged(self, period: Period, share: Share) -> Bool {
   promised = @promises.get(period) else return false
   metered = @readings.get(period)?.metered else min(promised, @limit_in(period) else promised)
@@ -155,7 +159,8 @@ pub proof fn a_site_is_fairly_judged(
 }
 
 // A real reading is settled as it is. Only a missing one is estimated, and only on request. The
-// estimate is the most that the site's promise and its orders allow, and has no part in the miss.
+// estimate is the most that its owner's percentage and its orders allow, and has no part in the
+// miss.
 pub proof fn only_a_missing_reading_is_estimated(
   pool: Pool,
   period: Period,
@@ -174,7 +179,8 @@ pub proof fn only_a_missing_reading_is_estimated(
       and output.battery == reading.battery
       and share.role is not :estimated
     none => estimate
-      and site.is_most_allowed(period, output.metered)
+      and pool.contracts.get(site.owner) is some(terms)
+      and site.is_most_allowed(period, terms.estimate_percent, output.metered)
       and output.battery == 0
       and share.role is :estimated
       and share.error == 0
@@ -182,18 +188,29 @@ pub proof fn only_a_missing_reading_is_estimated(
       and share.saved == 0
   }
 
+  // Whatever the percentage, a real reading is paid in full, and an estimate never turns a promise
+  // to send energy into drawing it, or understates a promise to draw it.
+  claim pool.sites.get(breakdown.sites[i]) is some(site) and match site.readings.get(period) {
+    some(reading) => pool.prices.get(period) is some(prices)
+      and share.sales.units == reading.metered.units * prices.energy.units
+    none =>
+      site.promises.get(period) is some(promised) and min(promised, 0) <= output.metered <= promised
+  }
+
   outputs_match_sites(pool, period, estimate, pool.site_names())
   prove pool.output_of(breakdown.sites[i], period, estimate) == breakdown.outputs[i]
 }
 
-// Whether `kwh` is the least of the site's promise and the limits that are in force.
-spec fn Site.is_most_allowed(self, period: Period, kwh: Kwh) -> Bool {
+// Whether `kwh` is the least of the limits that are in force and `percent` of the site's promise,
+// rounded down. A promise of zero or less counts in full.
+spec fn Site.is_most_allowed(self, period: Period, percent: Percent, kwh: Kwh) -> Bool {
   promised = @promises.get(period) else return false
-  kwh <= promised
+  wh = if promised > 0 { promised.units * percent.units / 10_000 } else { promised.units }
+  kwh.units <= wh
     and every order in @shutdowns {
       if order.from <= period < order.until { kwh <= order.limit }
     }
-    and (kwh == promised
+    and (kwh.units == wh
       or any order in @shutdowns { order.from <= period < order.until and kwh == order.limit })
 }
 
