@@ -80,7 +80,7 @@ The folder holds six CSV files, each with a header.
 
 | File | Columns | |
 |-|-|-|
-| contracts.csv | owner, fee_percent, battery_percent, penalty_cap | The aggregator's part of the sales, the owner's part of what their batteries saved, and a monthly cap in yen, or blank for none |
+| contracts.csv | owner, fee_percent, battery_percent, penalty_cap, and optionally estimate_percent | The aggregator's part of the sales, the owner's part of what their batteries saved, a monthly cap in yen, or blank for none, and how much of a promise is estimated, or blank for 100 |
 | sites.csv | site, owner | |
 | prices.csv | start, energy, shortage, surplus | In yen per kWh: the price of energy, and the two penalty rates |
 | promises.csv | site, start, kwh | |
@@ -109,11 +109,24 @@ statement to 30 seconds and 4 GB.
 ## Paying on estimates, and correcting the month
 
 A missing reading stops `statement` and `explain`, unless you give them `--estimate`. Then a site
-that has a promise and no reading is taken to have sent its promise, or the lowest limit in force if
-that's less, with nothing from its battery. `explain` gives it the role `estimated`, and a statement
-ends with a list of its estimates. A row whose `kwh` and `battery_kwh` are both empty is a missing
-reading too, but it needs a promise, and can't be a second row for its site and half hour. Nothing
-else is estimated, and a month without one real reading is refused.
+that has a promise and no reading is taken to have sent its owner's percentage of its promise, or
+the lowest limit in force if that's less, with nothing from its battery. `explain` gives it the role
+`estimated`, and a statement ends with a list of its estimates. A row whose `kwh` and `battery_kwh`
+are both empty is a missing reading too, but it needs a promise, and can't be a second row for its
+site and half hour. Nothing else is estimated, and a month without one real reading is refused.
+
+The percentage is the contract's `estimate_percent`, from 0 to 100. A lower one makes it less likely
+that the owner will have to give money back. A blank cell, or no column with exactly that name,
+means 100, and a bad one is refused even without `--estimate`. Each half hour's estimate is rounded
+down to 0.001 kWh, and a promise of zero or less is taken in full. What the percentage leaves out is
+neither a shortage nor excused, and a real reading is always paid in full. So at 90%:
+
+| Promised | Limit | Metered | Excused | Error |
+|-:|-:|-:|-:|-:|
+| 10 | none | 9 | 0 | 0 |
+| 10 | 9.5 | 9 | 0.5 | 0 |
+| 10 | 6 | 6 | 4 | 0 |
+| -2 | none | -2 | 0 | 0 |
 
 **Estimates are provisional for every owner,** and not just those on the list. An estimate makes no
 error, but the real reading usually does. That changes the pool's miss, and so everyone's penalties
@@ -165,10 +178,10 @@ changed, but Baba now shares the penalty for a shortage that the estimate hid:
     Owners' payments          -488  1,828  1,340
 
 Correction is what an owner is still owed, or must give back if it's negative. Each folder is
-settled as a whole month, under its own contracts, and an owner who's absent from one has zeros
-there. PAID is always settled with estimates. FOLDER gets them only with `--estimate`, and then
-they're listed, so a final correction can't hide a gap. If a folder is refused, the message names
-it, and if both are, it's about PAID.
+settled as a whole month, under its own contracts and their percentages, and an owner who's absent
+from one has zeros there. PAID is always settled with estimates. FOLDER gets them only with
+`--estimate`, and then they're listed, so a final correction can't hide a gap. If a folder is
+refused, the message names it, and if both are, it's about PAID.
 
 The command writes to neither folder, and keeps no record of what was paid. So after each
 correction, keep a copy of FOLDER as the next PAID. An older copy would pay the same correction
@@ -179,7 +192,8 @@ twice.
 To use it in your own program, run `stet add PATH/src solar/pool` there, where PATH is this folder.
 Start from src/pool.stet, which reads no files. To settle a single half hour from plain values, use
 `settle` in src/half_hour.stet. A pool's `statement` and `breakdown` take `estimate: true`, and
-`correct` compares two statements of a month.
+`correct` compares two statements of a month. To estimate less than the whole promise, give a
+`Contract` an `estimate_percent`, or `Output.estimate` a `percent`. Both are 100 if left out.
 
 ```stet
 import solar/pool { Pool, Reading }
@@ -225,9 +239,11 @@ Proved of a pool's records:
   after it starts, except that an order may be repeated. A refusal changes nothing.
 - A half hour is settled at its own prices. Each site that has a reading for it is there once, with
   its own promise and reading, under the lowest of its own orders that are in force.
-- A real reading is never replaced. With estimates, each site that has a promise and no reading is
-  there once too, at the least of its promise and its limits in force, with nothing from its
-  battery. Its role is "estimated", and no other site's is.
+- A real reading is never replaced, and its sales are for all of it, whatever the percentage.
+- With estimates, each site that has a promise and no reading is there once too, with nothing from
+  its battery. It's at its own owner's percentage of its promise, rounded down, or at its lowest
+  limit in force if that's less. A promise of zero or less is taken in full. Its role is
+  "estimated", and no other site's is.
 - A breakdown is refused just when a site has a reading and no promise, or without estimates a
   promise and no reading, or when sites took part and the half hour has no prices or is over the
   size limit. A statement is refused just when one of its month's half hours is, or with estimates
@@ -241,7 +257,7 @@ Proved of each half hour that's settled, in a breakdown or a statement:
 - A site whose error went against the pool's miss, or that made none, pays no penalty. A site's role
   agrees with its error and the miss, and only one that's shown as "caused" pays.
 - A partial order excuses just the part of the promise above its limit, and without an order nothing
-  is excused. A site's error is what it sent, less the rest of its promise.
+  is excused. A real reading's error is what the site sent, less the rest of its promise.
 - A site that kept within a full stop and its promise pays no penalty, and adds nothing to the miss.
 - A site that sends all it can within an order never has a larger error than without the order, nor
   one in the other direction.
@@ -252,7 +268,8 @@ Proved of each half hour that's settled, in a breakdown or a statement:
   to within ¥0.00001, and the others get nothing. None gets more than the grid charges for a miss of
   the energy that it made up.
 - An estimate makes no error, pays no penalty and earns no battery credit. The pool's miss, its
-  penalty and its batteries' saving are what they'd be without the estimated sites.
+  penalty and its batteries' saving are what they'd be without the estimated sites. Its size doesn't
+  change what's excused.
 
 Proved of each month's statement:
 - It covers each half hour of the calendar month once. The grid's sales and penalty are their
@@ -285,10 +302,11 @@ Where the proofs stop:
 - Who gets a spare yen, or a spare ¥0.00001, is only tested, and so is the reason that a refusal
   gives. Statements and breakdowns are compared with a plain model, on generated pools that have
   absent sites, long and overlapping orders, lost records and half hours in other months.
-- Four things about estimates and corrections are only tested, on the same pools: each run's owner
+- Five things about estimates and corrections are only tested, on the same pools: each run's owner
   and kWh; that every owner's penalty and reward are, to the yen, what they'd be without the
   estimated sites; that a month with no gap has the same statement with estimates as without, which
-  `correct` relies on to settle PAID; and that a correction's lines add up to "Owners' payments".
+  `correct` relies on to settle PAID; that a contract with no percentage is settled as at 100; and
+  that a correction's lines add up to "Owners' payments".
 - The rest of the command is only tested, with examples, generated files, reads that fail and a full
   month of 1,000 sites. That covers reading the files, blank readings, which folder gets estimates,
   printing and exit codes. So it's only tested that a row that's left out changes no answer, and
