@@ -231,12 +231,13 @@ test "an owner is paid for 4 kWh, less the fee and a capped penalty" {
 ## What's proved, and what's tested
 
 The proofs run from the records that go into a `Pool` to the statements and breakdowns it gives,
-with or without estimates. src/pool_spec.stet defines the terms that the pool's claims use.
+with or without estimates. A breakdown is the half hour that `explain` shows. src/pool_spec.stet
+defines the terms that the pool's claims use.
 
 Proved of a pool's records:
-- A record is kept as given, under its own owner, site or half hour, and changes no other. It's
-  refused just when it's repeated, names an unknown owner or site, or is an order that doesn't end
-  after it starts, except that an order may be repeated. A refusal changes nothing.
+- A record is kept as given, under its own owner, site or half hour, and changes no other.
+- A record is refused just when it names an unknown owner or site, is an order that doesn't end
+  after it starts, or is a repeat of anything but an order. A refusal changes nothing.
 - A half hour is settled at its own prices. Each site that has a reading for it is there once, with
   its own promise and reading, under the lowest of its own orders that are in force.
 - A real reading is never replaced, and its sales are for all of it, whatever the percentage.
@@ -244,10 +245,10 @@ Proved of a pool's records:
   its battery. It's at its own owner's percentage of its promise, rounded down, or at its lowest
   limit in force if that's less. A promise of zero or less is taken in full. Its role is
   "estimated", and no other site's is.
-- A breakdown is refused just when a site has a reading and no promise, or without estimates a
-  promise and no reading, or when sites took part and the half hour has no prices or is over the
-  size limit. A statement is refused just when one of its month's half hours is, or with estimates
-  when the month has no real reading.
+- A half hour is refused just when it has a reading with no promise, a promise with no reading or
+  estimate, promises but no prices, or energy worth over ten billion yen, which is the size limit.
+- A statement is refused just when one of its half hours is, or when it's asked to estimate a month
+  that has no real reading.
 
 Proved of each half hour that's settled, in a breakdown or a statement:
 - A site's sales are what it sent, at the price of energy.
@@ -263,17 +264,18 @@ Proved of each half hour that's settled, in a breakdown or a statement:
   one in the other direction.
 - A battery that moved its site the way that it erred counts in full, up to that error, unless the
   site broke an order. No other counts at all.
-- The batteries' credits add up to the penalty that the kWh that count saved together, if any. Those
-  that worked against the miss that there would have been without those kWh share it in proportion,
-  to within ¥0.00001, and the others get nothing. None gets more than the grid charges for a miss of
+- The batteries' saving is how far the kWh that count lowered the pool's penalty, if at all. Their
+  credits add up to it.
+- Only batteries that worked against the miss, as it would have been without those kWh, get credit.
+  They share it by their kWh, to within ¥0.00001. None gets more than the grid charges for a miss of
   the energy that it made up.
 - An estimate makes no error, pays no penalty and earns no battery credit. The pool's miss, its
   penalty and its batteries' saving are what they'd be without the estimated sites. Its size doesn't
   change what's excused.
 
 Proved of each month's statement:
-- It covers each half hour of the calendar month once. The grid's sales and penalty are their
-  totals, each rounded down, and the owners' sales and penalties add up to them.
+- It counts each half hour of the calendar month that has a promise, and counts it once. The grid's
+  sales and penalty are their totals, each rounded down, and the owners' add up to the grid's.
 - The owners' payments and the aggregator's share add up to the net settlement, in whole yen. That
   share is the fees, less the rewards and what was absorbed.
 - It has a line for each contract, in order of name. An owner's sales and penalty are each less than
@@ -284,34 +286,35 @@ Proved of each month's statement:
 - An owner's fee and reward are their own contract's percentages, rounded down, of their sales, if
   those are positive, and of their own batteries' credits.
 - Its list of estimates covers just the month's half hours in which a site has a promise and no
-  reading. The runs are in order of site and time, and no two overlap or could be joined.
+  reading. Its lines are in order of site and time, and no two overlap or could be joined.
 
 Proved of a correction between two of those statements:
-- It has one line for each owner in either, in order of name. Each of an owner's paid figures and
-  its change add up to today's, with zeros where the owner is absent. So do the aggregator's share
-  and the net settlement. So in a chain, where each correction starts from the statement that the
-  last one ended with, the first payment and the corrections add up to the latest statement.
+- It has one line for each owner in either, in order of name.
+- For an owner who's in both, each paid figure plus its change is today's figure. The same goes for
+  the aggregator's share and the net settlement. So if each correction starts where the last one
+  ended, the first payment and the corrections add up to the latest statement.
 - The changes in the owners' total payments and the aggregator's share add up to the change in the
-  net settlement. It lists the same estimates as today's statement.
-
-Proved of the command's choice of rows, once it has read their times:
-- It chooses to leave out a row just when its start is valid and wasn't asked for, and an order just
-  when its times are valid, it ends after it starts, and it covers no half hour that was asked for.
+  net settlement.
+- It lists the same estimates as today's statement.
 
 Where the proofs stop:
-- Who gets a spare yen, or a spare ¥0.00001, is only tested, and so is the reason that a refusal
-  gives. Statements and breakdowns are compared with a plain model, on generated pools that have
-  absent sites, long and overlapping orders, lost records and half hours in other months.
-- Five things about estimates and corrections are only tested, on the same pools: each run's owner
-  and kWh; that every owner's penalty and reward are, to the yen, what they'd be without the
-  estimated sites; that a month with no gap has the same statement with estimates as without, which
-  `correct` relies on to settle PAID; that a contract with no percentage is settled as at 100; and
-  that a correction's lines add up to "Owners' payments".
-- The rest of the command is only tested, with examples, generated files, reads that fail and a full
-  month of 1,000 sites. That covers reading the files, blank readings, which folder gets estimates,
-  printing and exit codes. So it's only tested that a row that's left out changes no answer, and
-  that no other is skipped, with generated rows that may hold anything. Reading a time from text is
-  only tested too, in the command and the library.
+- They can't show that the records are complete. A site with neither a promise nor a reading is left
+  out of that half hour without warning, and a lost order excuses nothing.
+- The command is only tested: reading the files, blank readings, which rows are left out, which
+  folder gets estimates, printing and exit codes. Its rule for whether a row's times were asked for
+  is proved, but not that it applies that rule to every row, with the right dates. The tests use
+  examples, generated files and rows, reads that fail and a full month of 1,000 sites.
+- In the library, these are only tested, mostly against a plain model on generated pools:
+  - Who gets a spare yen, or a spare ¥0.00001.
+  - The reason that a refusal gives, and reading a time from text.
+  - The owner, the count of half hours and the kWh on each line of the list of estimates.
+  - That every owner's penalty and reward are, to the yen, what they'd be without the estimated
+    sites.
+  - That a month with no gap has the same statement with estimates as without. `correct` relies on
+    this to settle PAID.
+  - That a contract with no percentage is settled as at 100.
+  - In a correction: that an owner who's absent from one statement has zeros there, that the owners'
+    lines add up to "Owners' payments", and the Paid and Now columns of the totals.
 - The proofs are about calls that return. Overflow is checked at run time, where it would stop the
   program. That the size limit keeps a month from overflowing is only tested.
 - They rely on the claims of Stet's own libraries, such as those for dates and for splitting money.
