@@ -953,3 +953,111 @@ test "a bad percentage is refused, with or without estimates" with scenarios {
     }
   })
 }
+
+// Removes the promises and readings whose lines have `words`, such as a site's name or a time.
+fn lose_rows(words: Str, names: [Str] = ["promises.csv", "readings.csv"]) {
+  for name in names {
+    kept = contents_of(name).lines().filter(line => not line.contains(words))
+    write_file("pool/{name}", "{kept.join("\n")}\n")
+  }
+}
+
+test "a statement tells of a site whose rows are all lost" with scenarios {
+  with_example(() => {
+    lose_rows("baba-school")
+    expect run_command(april) == printed("""
+      Statement for 2027-04, in yen: 3 half hours
+
+      Owner  Sales  Fee  Battery reward  Penalty  Absorbed  Payment
+      Aoki     531  -26               0     -240        40      305
+      Baba       0    0               0        0         0        0
+      Chiba    356  -26              75      -40         0      365
+
+      Owner  Misses caused  Misses softened  Excused kWh
+      Aoki               3                1        0.000
+      Baba               0                0        0.000
+      Chiba              1                2        0.000
+
+      Sales to the grid     887
+      Grid's penalty       -280
+      Net settlement        607
+
+      Fees                   52
+      Battery rewards       -75
+      Absorbed under caps   -40
+      Aggregator's share    -63
+      Owners' payments      670
+
+      Half hours without baba-school: 3
+      """)
+    expect not run_command(explain_noon).stdout.contains("baba-school")
+  })
+}
+
+test "the half hours without a site come after the list of estimates" with scenarios {
+  with_example(() => {
+    lose_rows("aoki-barn", ["readings.csv"])
+    for (site, clock) in [
+      ("aoki-house", "11:30"),
+      ("aoki-house", "12:30"),
+      ("chiba-shop", "12:00"),
+    ] {
+      lose_rows("{site},{at(clock)}")
+    }
+
+    expect run_command("{april} --estimate") == printed("""
+      Statement for 2027-04, in yen: 3 half hours
+
+      Owner  Sales  Fee  Battery reward  Penalty  Absorbed  Payment
+      Aoki     640  -32               0        0         0      608
+      Baba     803  -40               0      -51         0      712
+      Chiba    251  -18              79        0         0      312
+
+      Owner  Misses caused  Misses softened  Excused kWh
+      Aoki               0                0        0.000
+      Baba               2                0       40.000
+      Chiba              0                2        0.000
+
+      Sales to the grid    1,694
+      Grid's penalty         -51
+      Net settlement       1,643
+
+      Fees                    90
+      Battery rewards        -79
+      Absorbed under caps      0
+      Aggregator's share      11
+      Owners' payments     1,632
+
+      Estimated site  Owner  First             Last              Half hours     kWh
+      aoki-barn       Aoki   2027-04-10T11:30  2027-04-10T12:30           3  60.000
+
+      Half hours without aoki-house: 2
+      Half hours without chiba-shop: 1
+      """)
+  })
+}
+
+test "a correction tells of a half hour that today's folder has lost" with scenarios {
+  with_example(() => {
+    copy_pool_to("paid")
+    lose_rows(at("11:30"))
+    expect run_command("correct paid pool 2027-04") == printed("""
+      Correction for 2027-04, in yen
+
+      Owner  Sales  Fee  Battery reward  Penalty  Absorbed  Correction  Paid  Now
+      Aoki    -150    7               0      240       -80          17   305  322
+      Baba    -425   22               0      120         0        -283   626  343
+      Chiba   -187   14             -75        0         0        -248   409  161
+
+      Total               Correction   Paid  Now
+      Net settlement            -402  1,273  871
+      Aggregator's share         112    -67   45
+      Owners' payments          -514  1,340  826
+
+      Half hours lost for aoki-barn: 1
+      Half hours lost for aoki-house: 1
+      Half hours lost for baba-school: 1
+      Half hours lost for chiba-shop: 1
+      """)
+  })
+}
