@@ -1061,3 +1061,101 @@ test "a correction tells of a half hour that today's folder has lost" with scena
       """)
   })
 }
+
+// These aren't in order of name, and one has a line break, which mustn't start a line of output.
+const site_names: List<Text> = ["shop", "納屋", "barn\nroof", "Mill"]
+
+const starts: List<Text> = [
+  "2027-03-31T23:30", "2027-04-01T00:00", "2027-04-10T12:00", "2027-04-30T23:30",
+  "2027-05-01T00:00",
+]
+
+type Rows = promise_and_reading | promise | neither
+
+// What a folder has for a site, in each of `starts`.
+data DrawnSite { is_unlisted: Bool, rows: [Rows; 5] }
+data DrawnFolder { sites: [DrawnSite; 4] }
+
+fn DrawnFolder.write(self, folder: Path) {
+  for (name, _) in example {
+    write_file("pool/{name}", "{contents_of(name).lines()[0]}\n")
+  }
+
+  for start in starts { append("prices.csv", "{start},10,30,5") }
+  add_owner("Aoki", [])
+  for i, site in @sites {
+    if site.is_unlisted { continue }
+    name = "\"{site_names[i]}\""
+    append("sites.csv", "{name},Aoki")
+    for n, rows in site.rows {
+      if rows is not :neither { append("promises.csv", "{name},{starts[n]},{n % 2}") }
+      if rows is :promise_and_reading { append("readings.csv", "{name},{starts[n]},1,") }
+    }
+  }
+
+  copy_pool_to(folder)
+}
+
+const in_april = [1, 2, 3]
+
+fn DrawnSite.has_promise(self, n: Int) -> Bool { not @is_unlisted and @rows[n] is not :neither }
+
+fn DrawnFolder.is_unread(self) -> Bool {
+  @sites.all(
+    site => site.is_unlisted or in_april.all(n => site.rows[n] is not :promise_and_reading)
+  )
+}
+
+// Each name's place in its list, and how it's printed, in order of name.
+fn by_name(names: [Text]) -> List<(Int, Text)> {
+  List
+    .filled_by(names.size, i => (i, names[i].replace("\n", "\u{fffd}")))
+    .sorted_by(((_, name)) => name)
+}
+
+// Expects that the first `paragraphs`, and any list of estimates, are followed by just `lines`.
+fn expect_told(answer: CommandResult, paragraphs: Size, lines: [Text]) {
+  expect (answer.exit_code, answer.stderr) == (0, "")
+  rest = answer.stdout.split_text("\n\n")[paragraphs..].map(text => "{text}")
+  told = if rest.first() is some(first) and first.starts_with("Estimated site") {
+    rest[1..]
+  } else {
+    rest[..]
+  }
+
+  expect told.size == min(lines.size, 1)
+  expect told.join("") == lines.map(line => "{line}\n").join("")
+}
+
+test "a statement tells of each half hour that a site has no part in" (drawn: DrawnFolder)
+    with scenarios {
+  if drawn.is_unread() { return }
+  counted = in_april.filter(n => drawn.sites.any(site => site.has_promise(n)))
+  var lines = List<Text>()
+  for (i, name) in by_name(site_names) {
+    without = counted.count(n => not drawn.sites[i].has_promise(n))
+    if without > 0 and not drawn.sites[i].is_unlisted {
+      lines.push("Half hours without {name}: {without}")
+    }
+  }
+
+  with_example(() => {
+    drawn.write("now")
+    expect_told(run_command("statement now 2027-04 --estimate"), 5, lines)
+  })
+}
+
+test "a correction tells of all that's lost" (paid: DrawnFolder, now: DrawnFolder) with scenarios {
+  if paid.is_unread() or now.is_unread() { return }
+  var lines = List<Text>()
+  for (i, name) in by_name(site_names) {
+    lost = in_april.count(n => paid.sites[i].has_promise(n) and not now.sites[i].has_promise(n))
+    if lost > 0 { lines.push("Half hours lost for {name}: {lost}") }
+  }
+
+  with_example(() => {
+    paid.write("paid")
+    now.write("now")
+    expect_told(run_command("correct paid now 2027-04 --estimate"), 3, lines)
+  })
+}
