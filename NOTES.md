@@ -27,6 +27,7 @@ None.
 12. However often a month is corrected, its first payment and corrections add up to the latest
     statement, to the yen, for each owner and the aggregator.
 13. A real reading is paid in full, whatever its owner's estimate percentage.
+14. A correction never hides a lost half hour.
 
 ## Other rules
 
@@ -54,6 +55,8 @@ None.
 - A site with neither a promise nor a reading takes no part in that half hour. If it has just one of
   them, or the half hour has no prices, nothing is settled, except that a missing reading is
   estimated on request. A repeated record is refused too.
+- A site's half hours, in the lines that end a statement or a correction, are those with a promise.
+  A promise of 0 counts, and so does one whose reading was estimated.
 - An estimate is its owner's percentage of the site's promise, rounded down to 0.001 kWh, or the
   lowest limit in force if that's less, with nothing from its battery. A promise of zero or less is
   taken in full. A contract that gives no percentage has 100.

@@ -5,7 +5,7 @@ pub module
 import time
 import ./contract { Earnings }
 import ./estimates { EstimatedRun }
-import ./pool { Statement }
+import ./pool { SiteStatement, Statement }
 import ./units { Yen }
 
 // `change` is today's earnings less the paid ones, so its `payment` is what the owner is still
@@ -16,12 +16,16 @@ pub data Total { paid: Yen, now: Yen }
 
 pub fn Total.change(self) -> Yen { @now - @paid }
 
+// How many half hours a site had a promise for when the month was paid, and has none for today.
+pub data Loss { site: Text, half_hours: Int }
+
 pub data Correction {
   owners: List<OwnerCorrection>,  // Everyone who's in either statement, in order of name.
   net_settlement: Total,
   aggregator_share: Total,
   owners_payments: Total,
   estimates: List<EstimatedRun>,  // Those in today's statement.
+  losses: List<Loss>,             // In order of site.
 }
 
 const no_earnings = Earnings {
@@ -51,6 +55,20 @@ fn earnings_by_owner(statement: Statement) -> Map<Text, Earnings> {
 }
 
 fn payments(statement: Statement) -> Yen { statement.owners.sum(line => line.earnings.payment) }
+
+// `now` is none if the site is no longer listed.
+fn half_hours_lost(paid: SiteStatement, now: read SiteStatement?) -> Int {
+  today = now else return paid.promised.size
+  kept = Set.of(today.promised)
+  paid.promised.count(period => not kept.has(period))
+}
+
+fn losses(paid: Statement, now: Statement) -> List<Loss> {
+  today = Map.of(now.sites, line => (line.site, line))
+  paid.sites
+    .map(line => Loss { site: line.site, half_hours: half_hours_lost(line, today.get(line.site)) })
+    .filter(loss => loss.half_hours > 0)
+}
 
 spec fn has_each_owner_once(statement: Statement) -> Bool {
   every j, line in statement.owners {
@@ -134,6 +152,7 @@ pub fn correct(paid: Statement, now: Statement) -> Correction {
     aggregator_share: Total { paid: paid.aggregator.share, now: now.aggregator.share },
     owners_payments: Total { paid: payments(paid), now: payments(now) },
     estimates: now.estimates,
+    losses: losses(paid, now),
   }
 }
 

@@ -2,6 +2,7 @@
 import ./contract { Contract, Earnings }
 import ./estimates { EstimatedRun }
 import ./half_hour { HalfHour, Share }
+import ./period { Period }
 import ./shares { is_within_a_yen, round_together }
 import ./units { ExactYen, Kwh, Yen, is_rounded_down, round_down }
 
@@ -38,6 +39,9 @@ pub data OwnerStatement {
 
 pub data AggregatorStatement { fees: Yen, battery_rewards: Yen, absorbed: Yen, share: Yen }
 
+// `promised` has the month's half hours in which the site had a promise, in order.
+pub data SiteStatement { site: Text, promised: List<Period> }
+
 pub data Statement {
   half_hours: Int,
   sales: Yen,
@@ -46,6 +50,12 @@ pub data Statement {
   owners: List<OwnerStatement>,
   aggregator: AggregatorStatement,
   estimates: List<EstimatedRun> = [],  // In order of site, and then of time.
+  sites: List<SiteStatement> = [],     // In order of name, with those that took no part.
+}
+
+// How many of the half hours that were settled had no promise from one of this statement's sites.
+pub fn Statement.half_hours_without(self, line: SiteStatement) -> Int {
+  @half_hours - line.promised.size
 }
 
 pub fn Ledger.new(contracts: [Contract]) -> Ledger {

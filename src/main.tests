@@ -1062,6 +1062,20 @@ test "a correction tells of a half hour that today's folder has lost" with scena
   })
 }
 
+test "a count of half hours has commas, as the title's does" with scenarios {
+  with_empty_pool(() => {
+    add_owner("Aoki", ["barn", "shop"])
+    month = periods_in(time.YearMonth { year: 2027, month: 5 })
+    append("prices.csv", month.map(start => "{start},10,30,5").join("\n"))
+    append("promises.csv", month.map(start => "barn,{start},1\nshop,{start},1").join("\n"))
+    append("readings.csv", month.map(start => "barn,{start},1,\nshop,{start},1,").join("\n"))
+    copy_pool_to("paid")
+    lose_rows("shop")
+    expect_told(run_command("statement pool 2027-05"), 5, ["Half hours without shop: 1,488"])
+    expect_told(run_command("correct paid pool 2027-05"), 3, ["Half hours lost for shop: 1,488"])
+  })
+}
+
 // These aren't in order of name, and one has a line break, which mustn't start a line of output.
 const site_names: List<Text> = ["shop", "納屋", "barn\nroof", "Mill"]
 

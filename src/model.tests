@@ -6,7 +6,9 @@ import ./correction { Total, correct }
 import ./estimates { EstimatedRun }
 import ./half_hour { Output, Prices, Role, Share }
 import ./period { Period }
-import ./pool { AggregatorStatement, OwnerStatement, Pool, Problem, Reading, Shutdown, Statement }
+import ./pool {
+  AggregatorStatement, OwnerStatement, Pool, Problem, Reading, Shutdown, SiteStatement, Statement,
+}
 import ./units { ExactYen, Kwh, Yen, YenPerKwh }
 
 const owner_count = 3
@@ -249,6 +251,15 @@ fn World.estimates(self) -> List<EstimatedRun> {
   runs
 }
 
+fn World.site_statement(self, site: SiteNumber) -> SiteStatement {
+  var promised = List<Period>()
+  for n, slot in @slots {
+    if @is_in_may(n) and not slot.absent.has(site) { promised.push(@period(n)) }
+  }
+
+  SiteStatement { site: "site {site}", promised }
+}
+
 fn World.statement(self) -> Statement {
   var owned = List.filled(owner_count, List<Share>()), outcomes = List<Outcome>()
   for n, slot in @slots {
@@ -288,6 +299,7 @@ fn World.statement(self) -> Statement {
       share: sales - penalty - owners.sum(line => line.earnings.payment),
     },
     estimates: @estimates(),
+    sites: List.filled_by(site_count, site => @site_statement(site)),
   }
 }
 

@@ -18,6 +18,7 @@ import ./units { Kwh, is_rounded_down }
 // Callers get statements, but not the ledger, which trusts what it's told about who owns what.
 pub type Statement = ledger.Statement
 pub type OwnerStatement = ledger.OwnerStatement
+pub type SiteStatement = ledger.SiteStatement
 pub type AggregatorStatement = ledger.AggregatorStatement
 
 // What a site sent to the grid, and how much of that came from its battery.
@@ -407,6 +408,13 @@ fn Pool.estimates_in(self, periods: [Period]) -> List<EstimatedRun> {
   runs
 }
 
+fn Pool.site_statements(self, periods: [Period]) -> List<SiteStatement> {
+  @sites.keys().sorted().map(name => {
+    site = @sites.get(name) else panic("that's one of its keys")
+    SiteStatement { site: name, promised: periods.filter(period => site.promises.has(period)) }
+  })
+}
+
 // Lists every owner who has a contract, in order of name. A month is never paid on estimates alone.
 pub fn Pool.statement(self, month: time.YearMonth, estimate: Bool = false) -> Statement
     fails Problem {
@@ -485,7 +493,7 @@ pub fn Pool.statement(self, month: time.YearMonth, estimate: Bool = false) -> St
   }
 
   estimates = if estimate { @estimates_in(periods_in(month)) } else { [] }
-  Statement { ..ledger.statement(), estimates }
+  Statement { ..ledger.statement(), estimates, sites: @site_statements(periods_in(month)) }
 }
 
 // The sites that took part in a half hour, in order of name. `outputs` and the half hour's shares

@@ -47,6 +47,23 @@ fn estimates_text(runs: [EstimatedRun]) -> Text {
   "\n{layout(rows, text_columns: 4)}"
 }
 
+// A blank line and these lines, or nothing if there are none. They're laid out as a table, so that
+// a name is shown as it is in the others, and can't break its line.
+fn notices_text(lines: [Text]) -> Text {
+  if lines.is_empty() { "" } else { "\n{layout(lines.map(line => [line]))}" }
+}
+
+fn statement_notices(statement: Statement) -> List<Text> {
+  statement.sites.filter_map(line => {
+    count = statement.half_hours_without(line)
+    if count > 0 { "Half hours without {line.site}: {count.with_commas()}" } else { none }
+  })
+}
+
+fn correction_notices(corrected: Correction) -> List<Text> {
+  corrected.losses.map(loss => "Half hours lost for {loss.site}: {loss.half_hours.with_commas()}")
+}
+
 // Each amount is signed so that a row of the owners' table adds up to its payment.
 pub fn statement_text(month: time.YearMonth, statement: Statement) -> Text {
   var earnings: List<List<Text>> = [
@@ -74,6 +91,7 @@ pub fn statement_text(month: time.YearMonth, statement: Statement) -> Text {
     "Statement for {month}, in yen: {statement.half_hours.with_noun("half hour", "half hours")}\n"
   [title, layout(earnings), layout(records), layout(totals)].join("\n")
     + estimates_text(statement.estimates)
+    + notices_text(statement_notices(statement))
 }
 
 fn total_row(label: Str, total: Total) -> List<Text> {
@@ -96,7 +114,9 @@ pub fn correction_text(month: time.YearMonth, corrected: Correction) -> Text {
   ]
 
   title = "Correction for {month}, in yen\n"
-  [title, layout(changes), layout(totals)].join("\n") + estimates_text(corrected.estimates)
+  [title, layout(changes), layout(totals)].join("\n")
+    + estimates_text(corrected.estimates)
+    + notices_text(correction_notices(corrected))
 }
 
 table role_text(role: Role) -> Str {
