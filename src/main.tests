@@ -707,6 +707,8 @@ test "a correction has the owners of both folders, and today's estimates" with s
 
       Estimated site  Owner  First             Last              Half hours     kWh
       barn            Aoki   2027-04-10T12:30  2027-04-10T12:30           1  20.000
+
+      Owner changed for school: Baba to Doi
       """)
   })
 }
@@ -887,6 +889,9 @@ test "each of a correction's folders uses its own percentages" with scenarios {
       Estimated site  Owner  First             Last              Half hours     kWh
       barn            Aoki   2027-04-10T11:30  2027-04-10T12:00           2  13.965
       school          Baba   2027-04-10T12:00  2027-04-10T12:00           1   0.000
+
+      Terms changed for Aoki: estimate_percent
+      Terms changed for Baba: estimate_percent
       """)
   })
 }
@@ -1058,6 +1063,72 @@ test "a correction tells of a half hour that today's folder has lost" with scena
       Half hours lost for aoki-house: 1
       Half hours lost for baba-school: 1
       Half hours lost for chiba-shop: 1
+      """)
+  })
+}
+
+test "a correction tells of a new owner and of new terms, but not of new spellings" with scenarios {
+  with_example(() => {
+    copy_pool_to("paid")
+    replace_in("sites.csv", "aoki-barn,Aoki", "aoki-barn,Doi")
+    write_file(
+      "pool/contracts.csv",
+      """
+        owner,fee_percent,battery_percent,penalty_cap,estimate_percent
+        Aoki,5.00,0,200,100
+        Baba,10,0,0,
+        Chiba,7.50,50,1000,
+        Doi,5,0,,
+        """,
+    )
+    expect run_command("correct paid pool 2027-04") == printed("""
+      Correction for 2027-04, in yen
+
+      Owner  Sales  Fee  Battery reward  Penalty  Absorbed  Correction  Paid  Now
+      Aoki    -427   21               0      280       -80        -206   305   99
+      Baba       0  -40               0        0       137          97   626  723
+      Chiba      0    0               0        0         0           0   409  409
+      Doi      427  -21               0     -280         0         126     0  126
+
+      Total               Correction   Paid    Now
+      Net settlement               0  1,273  1,273
+      Aggregator's share         -17    -67    -84
+      Owners' payments            17  1,340  1,357
+
+      Owner changed for aoki-barn: Aoki to Doi
+      Terms changed for Baba: fee_percent, penalty_cap
+      """)
+  })
+}
+
+test "a gain hides no loss, nor does unlisting a site, and new terms come last" with scenarios {
+  with_example(() => {
+    lose_rows("chiba-shop,{at("12:30")}")
+    copy_pool_to("paid")
+    add_output("chiba-shop", 10, 8, battery: "-2", clock: "12:30")
+    lose_rows("chiba-shop,{at("12:00")}")
+    lose_rows("aoki-house", ["sites.csv", "promises.csv", "readings.csv"])
+    lose_rows("aoki-barn,{at("12:30")}", ["readings.csv"])
+    replace_in("contracts.csv", "7.5,50", "7.5,40")
+    expect run_command("correct paid pool 2027-04 --estimate") == printed("""
+      Correction for 2027-04, in yen
+
+      Owner  Sales  Fee  Battery reward  Penalty  Absorbed  Correction  Paid  Now
+      Aoki     -96    5               0      -30        30         -91   305  214
+      Baba       0    0               0       -6         0          -6   618  612
+      Chiba    -41    3             -12        0         0         -50   346  296
+
+      Total               Correction   Paid    Now
+      Net settlement            -173  1,201  1,028
+      Aggregator's share         -26    -68    -94
+      Owners' payments          -147  1,269  1,122
+
+      Estimated site  Owner  First             Last              Half hours     kWh
+      aoki-barn       Aoki   2027-04-10T12:30  2027-04-10T12:30           1  20.000
+
+      Half hours lost for aoki-house: 3
+      Half hours lost for chiba-shop: 1
+      Terms changed for Chiba: battery_percent
       """)
   })
 }
