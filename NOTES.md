@@ -27,7 +27,7 @@ None.
 12. However often a month is corrected, its first payment and corrections add up to the latest
     statement, to the yen, for each owner and the aggregator.
 13. A real reading is paid in full, whatever its owner's estimate percentage.
-14. A correction never hides a lost half hour.
+14. A correction never hides a lost half hour, a changed owner or a changed term.
 
 ## Other rules
 
@@ -73,6 +73,8 @@ None.
   An estimate of 0 kWh is listed like any other.
 - A correction is today's statement less the paid one, each settled as a whole month under its own
   contracts. The paid one is always settled with estimates. Owners are matched by their exact names.
+- A changed owner or term is told of even if it moves no money, as when the site took no part in the
+  month. An owner who's in just one folder has no line for terms.
 - Shutdown orders may overlap, or be repeated, and then the lowest limit applies.
 - A line whose cells are all empty is a spreadsheet's blank row. It holds no record, and is skipped.
 - A line that isn't UTF-8, or a row of over 1 MiB, isn't valid CSV, so it's refused in any month.

@@ -16,6 +16,18 @@ pub data Contract {
   estimate_percent: Percent = 100,  // How much of a promise stands in for a missing reading.
 }
 
+// The parts of a contract that decide what it pays. Their names are those of its fields.
+pub type Term = fee_percent | battery_percent | penalty_cap | estimate_percent
+
+pub fn Contract.differs_in(self, other: Contract, term: Term) -> Bool {
+  match term {
+    :fee_percent => @fee_percent != other.fee_percent
+    :battery_percent => @battery_percent != other.battery_percent
+    :penalty_cap => @penalty_cap != other.penalty_cap
+    :estimate_percent => @estimate_percent != other.estimate_percent
+  }
+}
+
 pub data Earnings {
   sales: Yen,
   fee: Yen,

@@ -3,7 +3,7 @@
 pub module
 
 import time
-import ./contract { Earnings }
+import ./contract { Earnings, Term }
 import ./estimates { EstimatedRun }
 import ./pool { SiteStatement, Statement }
 import ./units { Yen }
@@ -19,13 +19,19 @@ pub fn Total.change(self) -> Yen { @now - @paid }
 // How many half hours a site had a promise for when the month was paid, and has none for today.
 pub data Loss { site: Text, half_hours: Int }
 
+// Records have no dates, so either of these may be a later change that doesn't belong to the month.
+pub data OwnerChange { site: Text, paid: Text, now: Text }
+pub data TermsChange { owner: Text, terms: List<Term> }
+
 pub data Correction {
   owners: List<OwnerCorrection>,  // Everyone who's in either statement, in order of name.
   net_settlement: Total,
   aggregator_share: Total,
   owners_payments: Total,
-  estimates: List<EstimatedRun>,  // Those in today's statement.
-  losses: List<Loss>,             // In order of site.
+  estimates: List<EstimatedRun>,     // Those in today's statement.
+  losses: List<Loss>,                // In order of site.
+  owner_changes: List<OwnerChange>,  // In order of site.
+  terms_changes: List<TermsChange>,  // In order of owner.
 }
 
 const no_earnings = Earnings {
@@ -68,6 +74,25 @@ fn losses(paid: Statement, now: Statement) -> List<Loss> {
   paid.sites
     .map(line => Loss { site: line.site, half_hours: half_hours_lost(line, today.get(line.site)) })
     .filter(loss => loss.half_hours > 0)
+}
+
+fn owner_changes(paid: Statement, now: Statement) -> List<OwnerChange> {
+  today = Map.of(now.sites, line => (line.site, line.owner))
+  paid.sites.filter_map(line => {
+    owner = try today.get(line.site)
+    if owner == line.owner { return none }
+    OwnerChange { site: line.site, paid: line.owner, now: owner }
+  })
+}
+
+fn terms_changes(paid: Statement, now: Statement) -> List<TermsChange> {
+  today = Map.of(now.contracts, own => (own.owner, own))
+  paid.contracts.filter_map(before => {
+    after = try today.get(before.owner)
+    terms = Term.all.filter(term => before.differs_in(after, term))
+    if terms.is_empty() { return none }
+    TermsChange { owner: before.owner, terms }
+  })
 }
 
 spec fn has_each_owner_once(statement: Statement) -> Bool {
@@ -153,6 +178,8 @@ pub fn correct(paid: Statement, now: Statement) -> Correction {
     owners_payments: Total { paid: payments(paid), now: payments(now) },
     estimates: now.estimates,
     losses: losses(paid, now),
+    owner_changes: owner_changes(paid, now),
+    terms_changes: terms_changes(paid, now),
   }
 }
 

@@ -40,7 +40,7 @@ pub data OwnerStatement {
 pub data AggregatorStatement { fees: Yen, battery_rewards: Yen, absorbed: Yen, share: Yen }
 
 // `promised` has the month's half hours in which the site had a promise, in order.
-pub data SiteStatement { site: Text, promised: List<Period> }
+pub data SiteStatement { site: Text, owner: Text, promised: List<Period> }
 
 pub data Statement {
   half_hours: Int,
@@ -51,6 +51,7 @@ pub data Statement {
   aggregator: AggregatorStatement,
   estimates: List<EstimatedRun> = [],  // In order of site, and then of time.
   sites: List<SiteStatement> = [],     // In order of name, with those that took no part.
+  contracts: List<Contract> = [],      // Those that it was settled under, in order of owner.
 }
 
 // How many of the half hours that were settled had no promise from one of this statement's sites.

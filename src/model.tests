@@ -251,13 +251,29 @@ fn World.estimates(self) -> List<EstimatedRun> {
   runs
 }
 
+fn World.contract(self, owner: OwnerNumber) -> Contract {
+  own = @terms[owner]
+  var terms = Contract {
+    owner: "owner {owner}",
+    fee_percent: contract.Hundredths.units(own.fee),
+    battery_percent: contract.Hundredths.units(own.reward),
+    penalty_cap: if own.cap is some(cap) { Yen(cap) } else { none },
+  }
+
+  if own.estimated is some(basis_points) {
+    terms.estimate_percent = contract.Hundredths.units(basis_points)
+  }
+
+  terms
+}
+
 fn World.site_statement(self, site: SiteNumber) -> SiteStatement {
   var promised = List<Period>()
   for n, slot in @slots {
     if @is_in_may(n) and not slot.absent.has(site) { promised.push(@period(n)) }
   }
 
-  SiteStatement { site: "site {site}", promised }
+  SiteStatement { site: "site {site}", owner: "owner {@owner_of_site[site]}", promised }
 }
 
 fn World.statement(self) -> Statement {
@@ -300,6 +316,7 @@ fn World.statement(self) -> Statement {
     },
     estimates: @estimates(),
     sites: List.filled_by(site_count, site => @site_statement(site)),
+    contracts: List.filled_by(owner_count, owner => @contract(owner)),
   }
 }
 
@@ -315,21 +332,7 @@ fn World.shutdown(self, first_slot: Int, length: Int, limit: u8) -> Shutdown {
 // `lost` reports as missing.
 fn World.pool(self, lost: [Problem] = []) -> Pool {
   var pool = Pool.new()
-  for owner, own in reverse @terms {
-    var terms = Contract {
-      owner: "owner {owner}",
-      fee_percent: contract.Hundredths.units(own.fee),
-      battery_percent: contract.Hundredths.units(own.reward),
-      penalty_cap: if own.cap is some(cap) { Yen(cap) } else { none },
-    }
-
-    if own.estimated is some(basis_points) {
-      terms.estimate_percent = contract.Hundredths.units(basis_points)
-    }
-
-    pool.add_contract(terms)
-  }
-
+  for owner in reverse 0..owner_count { pool.add_contract(@contract(owner)) }
   for site, owner in reverse @owner_of_site { pool.add_site("site {site}", "owner {owner}") }
   for order in @orders {
     pool.add_shutdown("site {order.site}", @shutdown(@first_slot(order), order.length, order.limit))

@@ -411,7 +411,8 @@ fn Pool.estimates_in(self, periods: [Period]) -> List<EstimatedRun> {
 fn Pool.site_statements(self, periods: [Period]) -> List<SiteStatement> {
   @sites.keys().sorted().map(name => {
     site = @sites.get(name) else panic("that's one of its keys")
-    SiteStatement { site: name, promised: periods.filter(period => site.promises.has(period)) }
+    promised = periods.filter(period => site.promises.has(period))
+    SiteStatement { site: name, owner: site.owner, promised }
   })
 }
 
@@ -493,7 +494,12 @@ pub fn Pool.statement(self, month: time.YearMonth, estimate: Bool = false) -> St
   }
 
   estimates = if estimate { @estimates_in(periods_in(month)) } else { [] }
-  Statement { ..ledger.statement(), estimates, sites: @site_statements(periods_in(month)) }
+  Statement {
+    ..ledger.statement(),
+    estimates,
+    sites: @site_statements(periods_in(month)),
+    contracts,
+  }
 }
 
 // The sites that took part in a half hour, in order of name. `outputs` and the half hour's shares

@@ -61,7 +61,21 @@ fn statement_notices(statement: Statement) -> List<Text> {
 }
 
 fn correction_notices(corrected: Correction) -> List<Text> {
-  corrected.losses.map(loss => "Half hours lost for {loss.site}: {loss.half_hours.with_commas()}")
+  var lines = List<Text>()
+  for loss in corrected.losses {
+    lines.push("Half hours lost for {loss.site}: {loss.half_hours.with_commas()}")
+  }
+
+  for change in corrected.owner_changes {
+    lines.push("Owner changed for {change.site}: {change.paid} to {change.now}")
+  }
+
+  for change in corrected.terms_changes {
+    terms = change.terms.map(term => term.name).join(", ")
+    lines.push("Terms changed for {change.owner}: {terms}")
+  }
+
+  lines
 }
 
 // Each amount is signed so that a row of the owners' table adds up to its payment.
