@@ -750,6 +750,36 @@ test "a correction names the folder that's refused, and PAID if both are" with s
   })
 }
 
+test "a folder isn't corrected against itself, even one that would be refused" with scenarios {
+  other = each("pool", "./pool/", "pool/../pool")
+  with_example(() => {
+    if each(false, true) { append("sites.csv", "doi-house,Doi") }
+    expect run_command("correct pool {other} 2027-04{each("", " --estimate")}") == CommandResult {
+      exit_code: 2,
+      stderr: "solar-pool: pool and {other} are the same folder\n",
+    }
+  })
+}
+
+test "two equal copies give a correction of zeros" with scenarios {
+  with_example(() => {
+    copy_pool_to("paid")
+    expect run_command("correct paid pool 2027-04") == printed("""
+      Correction for 2027-04, in yen
+
+      Owner  Sales  Fee  Battery reward  Penalty  Absorbed  Correction  Paid  Now
+      Aoki       0    0               0        0         0           0   305  305
+      Baba       0    0               0        0         0           0   626  626
+      Chiba      0    0               0        0         0           0   409  409
+
+      Total               Correction   Paid    Now
+      Net settlement               0  1,273  1,273
+      Aggregator's share           0    -67    -67
+      Owners' payments             0  1,340  1,340
+      """)
+  })
+}
+
 test "the example, paid without the barn's readings and then corrected" with scenarios {
   with_example(() => {
     copy_pool_to("paid")
