@@ -73,6 +73,8 @@ None.
   An estimate of 0 kWh is listed like any other.
 - A correction is today's statement less the paid one, each settled as a whole month under its own
   contracts. The paid one is always settled with estimates. Owners are matched by their exact names.
+- A folder is refused against itself before its records are read. Two folders whose files are hard
+  links to each other's count as separate.
 - A changed owner or term is told of even if it moves no money, as when the site took no part in the
   month. An owner who's in just one folder has no line for terms.
 - Shutdown orders may overlap, or be repeated, and then the lowest limit applies.

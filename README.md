@@ -130,11 +130,19 @@ neither a shortage nor excused, and a real reading is always paid in full. So at
 
 **Estimates are provisional for every owner,** and not just those on the list. An estimate makes no
 error, but the real reading usually does. That changes the pool's miss, and so everyone's penalties
-and battery rewards. Here the barn's meter was out when April was paid:
+and battery rewards.
 
-    $ cp -r example tmp/paid
-    $ grep -v aoki-barn example/readings.csv > tmp/paid/readings.csv
-    $ tmp/main statement tmp/paid 2027-04 --estimate
+**Always copy the folder first, and pay from the copy,** with or without estimates. Records can
+change during a run, and a correction needs exactly those that were paid on. `rm -rf` clears any
+earlier copy, which `cp` would put the new one inside, and `-L` copies the files even if the folder
+is a link. Write the copies' names with no slash at the end, or `rm` could follow an old link.
+
+    $ rm -rf tmp/april-new && cp -RL example tmp/april-new
+
+For this example only, take out the barn's readings, as if its meter was out when April was paid:
+
+    $ grep -v aoki-barn example/readings.csv > tmp/april-new/readings.csv
+    $ tmp/main statement tmp/april-new 2027-04 --estimate
     Statement for 2027-04, in yen: 3 half hours
 
     Owner  Sales  Fee  Battery reward  Penalty  Absorbed  Payment
@@ -160,11 +168,16 @@ and battery rewards. Here the barn's meter was out when April was paid:
     Estimated site  Owner  First             Last              Half hours     kWh
     aoki-barn       Aoki   2027-04-10T11:30  2027-04-10T12:30           3  60.000
 
-Keep a copy of the folder that you paid on. When the readings arrive, `correct PAID FOLDER MONTH`
-compares that copy with today's records, any of which may differ. Baba's own readings haven't
-changed, but Baba now shares the penalty for a shortage that the estimate hid:
+Once you've paid, and only then, keep that copy as the month's PAID. Each month needs its own.
 
-    $ tmp/main correct tmp/paid example 2027-04
+    $ test -d tmp/april-new && rm -rf tmp/april-paid && mv tmp/april-new tmp/april-paid
+
+When the readings arrive, `correct PAID FOLDER MONTH` compares it with a new copy of today's
+records, any of which may differ. Baba's own readings haven't changed, but Baba now shares the
+penalty for a shortage that the estimate hid:
+
+    $ rm -rf tmp/april-new && cp -RL example tmp/april-new
+    $ tmp/main correct tmp/april-paid tmp/april-new 2027-04
     Correction for 2027-04, in yen
 
     Owner  Sales  Fee  Battery reward  Penalty  Absorbed  Correction  Paid  Now
@@ -181,11 +194,14 @@ Correction is what an owner is still owed, or must give back if it's negative. E
 settled as a whole month, under its own contracts and their percentages, and an owner who's absent
 from one has zeros there. PAID is always settled with estimates. FOLDER gets them only with
 `--estimate`, and then they're listed, so a final correction can't hide a gap. If a folder is
-refused, the message names it, and if both are, it's about PAID.
+refused, the message names it, and if both are, it's about PAID. If PAID and FOLDER are one folder,
+by any names or links, it prints no correction, says "same folder" and exits with 2.
 
-The command writes to neither folder, and keeps no record of what was paid. So after each
-correction, keep a copy of FOLDER as the next PAID. An older copy would pay the same correction
-twice.
+The command writes to neither folder, and keeps no record of what was paid. So once you've paid a
+correction, its FOLDER has to become the next PAID. The older one would give the same correction
+again.
+
+    $ test -d tmp/april-new && rm -rf tmp/april-paid && mv tmp/april-new tmp/april-paid
 
 ## The library
 

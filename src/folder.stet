@@ -164,6 +164,9 @@ fn read_readings(edit loaded: Pool, folder: Path, asked: Span, estimate: Bool) {
   })
 }
 
+// Whether two paths lead to one folder, by any names or links.
+pub fn is_same(first: Path, second: Path) -> Bool { io.is_same_file(first, second) }
+
 // Leaves out the records that aren't about any period from `first` to `last`, so the files may hold
 // months that aren't finished, and sites that have since left the pool.
 pub fn read_pool(folder: Path, first: Period, last: Period, estimate: Bool = false) -> Pool {

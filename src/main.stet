@@ -40,6 +40,13 @@ BadFolder is Shown {
   fn text(self) -> Text { "{@name}: {@reason}" }
 }
 
+// Its correction would be all zeros, whatever had changed since the month was paid.
+data SameFolder { paid: Text, now: Text }
+
+SameFolder is Shown {
+  fn text(self) -> Text { "{@paid} and {@now} are the same folder" }
+}
+
 fn settle_month(path: Path, month: time.YearMonth, estimate: Bool) -> Statement {
   periods = periods_in(month)
   statement = folder.read_pool(path, periods[0], periods[periods.size - 1], estimate)
@@ -60,6 +67,15 @@ fn correction_report(
   month: time.YearMonth,
   estimate: Bool,
 ) -> Text {
+  is_same = folder.is_same(paid_files.path(), files.path()) catch e {
+    // Reading them says which of the two is at fault, and names PAID if both are.
+    _ = settle_folder(paid_files, month, estimate: true)
+    _ = settle_folder(files, month, estimate)
+    fail e
+  }
+
+  if is_same { fail SameFolder { paid: "{paid_files}", now: "{files}" } }
+
   paid = settle_folder(paid_files, month, estimate: true)
   now = settle_folder(files, month, estimate)
   report.correction_text(month, correction.correct(paid, now))
@@ -88,8 +104,8 @@ fn report_error(exit_code: u8, message: Str) -> u8 {
 fn main() -> u8 {
   arguments = cli.read<Arguments>("solar-pool") catch e { return cli.report(e) }
   text = run(arguments) catch e {
-    is_unreadable = e is io.Error(_) | BadFolder { is_unreadable: true, .. }
-    return report_error(if is_unreadable { 2 } else { 1 }, "{e}")
+    is_bad_path = e is io.Error(_) | BadFolder { is_unreadable: true, .. } | SameFolder(_)
+    return report_error(if is_bad_path { 2 } else { 1 }, "{e}")
   }
 
   io.write_stdout(text) catch e { return report_error(3, "the output is incomplete: {e}") }

@@ -25,3 +25,8 @@ mkdir records/paid
 cp records/*.csv records/paid
 "$PROGRAM" correct current/paid current 2027-04 > output
 grep -q "^Owners' payments  *0  1,340  1,340$" output
+
+# If the two can't be compared, a refusal is still about PAID first.
+ln -s loop loop
+"$PROGRAM" correct records loop 2027-04 2>&1 | grep -q "^solar-pool: loop: "
+"$PROGRAM" correct records loop 2027-05 2>&1 | grep -q "^solar-pool: records: there are no readings"
