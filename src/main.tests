@@ -989,6 +989,36 @@ test "a bad percentage is refused, with or without estimates" with scenarios {
   })
 }
 
+test "every command refuses a slip in the percentages' header" with scenarios {
+  with_example(() => {
+    copy_pool_to("good")
+    lose_rows("aoki-barn", ["readings.csv"])
+    write_file(
+      "pool/contracts.csv",
+      """
+        owner,fee_percent,battery_percent,penalty_cap,Estimate_percent
+        Aoki,5,0,200,90
+        Baba,5,0,,90
+        Chiba,7.5,50,1000,90
+        """,
+    )
+    message =
+      `contracts.csv: there's no column estimate_percent, but there's one named "Estimate_percent"`
+    for flag in [" --estimate", ""] {
+      for command in [april, explain_noon] {
+        expect run_command("{command}{flag}") == refusal(message)
+      }
+
+      for folders in ["good pool", "pool good"] {
+        expect run_command("correct {folders} 2027-04{flag}") == refusal("pool: {message}")
+      }
+    }
+
+    replace_in("contracts.csv", "Estimate", "estimate")
+    expect run_command("{april} --estimate").stdout.lines()[3].ends_with(" 621")
+  })
+}
+
 // Removes the promises and readings whose lines have `words`, such as a site's name or a time.
 fn lose_rows(words: Str, names: [Str] = ["promises.csv", "readings.csv"]) {
   for name in names {
