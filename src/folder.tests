@@ -250,3 +250,59 @@ test "a read that fails is never taken for the end of a file" {
     expect read.statement(may) == whole.statement(may)
   })
 }
+
+type Affix = nothing | space | percent | words | wide_space
+
+// A column's name, which has the word "estimate" in any mix of cases, or a part of it.
+data Heading { before: Affix, capitals: [Bool; 8], is_cut_short: Bool, after: Affix }
+
+table affix_text(affix: Affix) -> Str {
+  :nothing    => ""
+  :space      => " "
+  :percent    => "_percent"
+  :words      => "d share (%)"
+  :wide_space => "\u{3000}"
+}
+
+fn Heading.written(self) -> Text {
+  var word = ""
+  for i in 0..if @is_cut_short { 7 } else { 8 } {
+    word.add(if @capitals[i] { "ESTIMATE"[i..i + 1] } else { "estimate"[i..i + 1] })
+  }
+
+  "{affix_text(@before)}{word}{affix_text(@after)}"
+}
+
+test "a column about estimates is never ignored in favor of 100" (
+  heading: Heading,
+  is_first: Bool,
+) {
+  name = heading.written()
+  if name == "estimate_percent" { return }
+  has_exact_column = each(false, true)
+  empty = HalfHour { energy: 0, shortage: 0, surplus: 0, sites: [none, none] }
+  _ = Records {
+    caps: [none, 100],
+    percents: if has_exact_column { [62.5, none] } else { none },
+    half_hours: [empty; half_hour_count],
+    orders: [],
+  }.write()
+
+  plain = read_month(may)
+  lines =
+    (Fs.files["pool/contracts.csv"].utf8() else panic("it's text")).lines().map(line => "{line}")
+  Fs.files["pool/contracts.csv"] = []
+  for n, line in lines {
+    extra = if n == 0 { name } else { "90" }
+    write_line("contracts", if is_first { "{extra},{line}" } else { "{line},{extra}" })
+  }
+
+  if has_exact_column or heading.is_cut_short {
+    expect read_month(may) == plain
+  } else {
+    expect read_month(may) fails BadFile(bad)
+      and bad.name == "contracts.csv"
+      and bad.reason.contains("column estimate_percent")
+      and bad.reason.contains("\"{name}\"")
+  }
+}
