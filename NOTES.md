@@ -78,5 +78,7 @@ None.
 - A changed owner or term is told of even if it moves no money, as when the site took no part in the
   month. An owner who's in just one folder has no line for terms.
 - Shutdown orders may overlap, or be repeated, and then the lowest limit applies.
+- Beside a column named exactly `estimate_percent`, any other about estimates is ignored. Without
+  it, the refusal names the first of them, ahead of any fault in the rows.
 - A line whose cells are all empty is a spreadsheet's blank row. It holds no record, and is skipped.
 - A line that isn't UTF-8, or a row of over 1 MiB, isn't valid CSV, so it's refused in any month.

@@ -116,10 +116,10 @@ are both empty is a missing reading too, but it needs a promise, and can't be a 
 site and half hour. Nothing else is estimated, and a month without one real reading is refused.
 
 The percentage is the contract's `estimate_percent`, from 0 to 100. A lower one makes it less likely
-that the owner will have to give money back. A blank cell, or no column with exactly that name,
-means 100, and a bad one is refused even without `--estimate`. Each half hour's estimate is rounded
-down to 0.001 kWh, and a promise of zero or less is taken in full. What the percentage leaves out is
-neither a shortage nor excused, and a real reading is always paid in full. So at 90%:
+that the owner will have to give money back. A blank cell, or no such column, means 100, and a bad
+one is refused even without `--estimate`. Each half hour's estimate is rounded down to 0.001 kWh,
+and a promise of zero or less is taken in full. What the percentage leaves out is neither a shortage
+nor excused, and a real reading is always paid in full. So at 90%:
 
 | Promised | Limit | Metered | Excused | Error |
 |-:|-:|-:|-:|-:|
@@ -127,6 +127,11 @@ neither a shortage nor excused, and a real reading is always paid in full. So at
 | 10 | 9.5 | 9 | 0.5 | 0 |
 | 10 | 6 | 6 | 4 | 0 |
 | -2 | none | -2 | 0 | 0 |
+
+If no column is named exactly `estimate_percent`, but one has "estimate" in its name, in any letter
+case, every command refuses the contracts, and names both. Rename it in today's records. **In a copy
+that's already been paid on, delete that column instead.** It was ignored when you paid, so renaming
+it would change what the copy says was paid.
 
 **Estimates are provisional for every owner,** and not just those on the list. An estimate makes no
 error, but the real reading usually does. That changes the pool's miss, and so everyone's penalties

@@ -82,21 +82,24 @@ fn time_in(rows: csv.LineReader, column: Str) -> Period? { Period.parse(try rows
 
 // Calls `add` with each well-formed row, and refuses any other that's needed.
 fn each_row<Row: Csv + Owned>(folder: Path, name: Str, needed: Needed, add: fn(Row) fails Problem) {
-  each_raw_row<Row>(folder, name, needed, rows => add(rows.decode<Row>()))
+  each_raw_row<Row>(folder, name, needed, _ => {}, rows => add(rows.decode<Row>()))
 }
 
-// The same, for an `add` that decodes the row itself. The readings can run to gigabytes, so it
-// reads a line at a time, and only reads a time twice if its row is malformed.
+// The same, for an `add` that decodes the row itself, once `check_header` has seen the columns'
+// names. The readings can run to gigabytes, so it reads a line at a time, and only reads a time
+// twice if its row is malformed.
 fn each_raw_row<Row: Csv + Owned>(
   folder: Path,
   name: Str,
   needed: Needed,
+  check_header: fn([Text]) fails BadFile,
   add: fn(csv.LineReader) fails csv.RecordError | Problem,
 ) {
   var rows = csv.named_line_reader(',')
   io.reader("{folder}/{name}").each_line(line => {
+    had_header = not rows.names.is_empty()
     match rows.add_line(line) {
-      :need_input => {}
+      :need_input => if not had_header and not rows.names.is_empty() { check_header(rows.names) }
       :invalid(kind) => fail invalid_line(name, rows.error_line(), "{kind.message()}")
       :row => {
         if rows.row.all(cell => cell.is_empty()) { return }  // A spreadsheet's blank row.
@@ -128,6 +131,14 @@ fn invalid_line(name: Str, line: Int, reason: Str) -> BadFile {
   BadFile { name, reason: "line {line}: {reason}" }
 }
 
+// That column is optional, so a slip in its name would otherwise give every owner 100.
+fn check_estimate_column(names: [Text]) {
+  if names.has("estimate_percent") { return }
+  slip = names.first_where(name => name.lower_ascii().contains("estimate")) else return
+  reason = "there's no column estimate_percent, but there's one named \"{slip}\""
+  fail BadFile { name: "contracts.csv", reason }
+}
+
 fn decode_contract(rows: csv.LineReader) -> Contract {
   ContractRow { owner, fee_percent, battery_percent, penalty_cap } = rows.decode<ContractRow>()
   var terms = Contract { owner, fee_percent, battery_percent, penalty_cap }
@@ -144,24 +155,30 @@ fn is_blank_reading(rows: csv.LineReader) -> Bool {
 // but it needs a promise like any reading, and has to be its site's only row for that half hour.
 fn read_readings(edit loaded: Pool, folder: Path, asked: Span, estimate: Bool) {
   var blanks = Map<Text, Set<Period>>()
-  each_raw_row<ReadingRow>(folder, "readings.csv", :starting_in(asked), rows => {
-    if estimate and is_blank_reading(rows) {
-      BlankReadingRow { site, start } = rows.decode<BlankReadingRow>()
-      if asked.leaves_out(start) { return }
-      loaded.check_unread(site, start)
-      if not blanks.get_or_insert(site, Set()).add(start) {
-        fail Problem.repeated_reading(site, start)
-      }
-    } else {
-      ReadingRow { site, start, kwh, battery_kwh } = rows.decode<ReadingRow>()
-      if asked.leaves_out(start) { return }
-      if blanks.get(site) is some(starts) and starts.has(start) {
-        fail Problem.repeated_reading(site, start)
-      }
+  each_raw_row<ReadingRow>(
+    folder,
+    "readings.csv",
+    :starting_in(asked),
+    _ => {},
+    rows => {
+      if estimate and is_blank_reading(rows) {
+        BlankReadingRow { site, start } = rows.decode<BlankReadingRow>()
+        if asked.leaves_out(start) { return }
+        loaded.check_unread(site, start)
+        if not blanks.get_or_insert(site, Set()).add(start) {
+          fail Problem.repeated_reading(site, start)
+        }
+      } else {
+        ReadingRow { site, start, kwh, battery_kwh } = rows.decode<ReadingRow>()
+        if asked.leaves_out(start) { return }
+        if blanks.get(site) is some(starts) and starts.has(start) {
+          fail Problem.repeated_reading(site, start)
+        }
 
-      loaded.add_reading(site, start, Reading { metered: kwh, battery: battery_kwh else 0 })
-    }
-  })
+        loaded.add_reading(site, start, Reading { metered: kwh, battery: battery_kwh else 0 })
+      }
+    },
+  )
 }
 
 // Whether two paths lead to one folder, by any names or links.
@@ -172,7 +189,7 @@ pub fn is_same(first: Path, second: Path) -> Bool { io.is_same_file(first, secon
 pub fn read_pool(folder: Path, first: Period, last: Period, estimate: Bool = false) -> Pool {
   asked = Span { first, last }
   var loaded = Pool.new()
-  each_raw_row<ContractRow>(folder, "contracts.csv", :all, rows => {
+  each_raw_row<ContractRow>(folder, "contracts.csv", :all, check_estimate_column, rows => {
     loaded.add_contract(decode_contract(rows))
   })
 
