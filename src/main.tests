@@ -57,6 +57,23 @@ test "files that a spreadsheet saved are read" with scenarios {
   })
 }
 
+fn prepend(name: Str, line: Str) { write_file("pool/{name}", "{line}\n{contents_of(name)}") }
+
+test "blank rows above a header are skipped, but count as lines" with scenarios {
+  with_example(() => {
+    for name in ["contracts", "contracts", "prices", "readings", "shutdowns"] {
+      prepend("{name}.csv", ",,,")
+    }
+
+    prepend("promises.csv", ",,")
+    prepend("sites.csv", ",")
+    expect run_command(april) == CommandResult { stdout: expected_statement }
+    append("contracts.csv", "Doi,101,0,")
+    expect run_command(april)
+      == refusal("contracts.csv: line 7: fee_percent: must be from 0 to 100")
+  })
+}
+
 test "other months' records are left out, even for a site that has gone" with scenarios {
   with_example(() => {
     append("promises.csv", "gone,2027-03-31T23:30,1")
