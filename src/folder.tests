@@ -306,3 +306,39 @@ test "a column about estimates is never ignored in favor of 100" (
       and bad.reason.contains("\"{name}\"")
   }
 }
+
+// Each of a blank row's cells is either nothing or "".
+data BlankRow { are_quoted: List<Bool>, ends_in_crlf: Bool }
+
+fn BlankRow.written(self) -> Text {
+  cells = @are_quoted.map(is_quoted => if is_quoted { "\"\"" } else { "" })
+  cells.join(",") + if @ends_in_crlf { "\r\n" } else { "\n" }
+}
+
+test "blank rows above a header change only line numbers" (
+  records: Records,
+  blanks: List<BlankRow>,
+) {
+  name = each("contracts", "sites", "prices", "promises", "readings", "shutdowns")
+  _ = records.write()
+  plain = read_month(may, records.estimate)
+  path = "pool/{name}.csv"
+  byte_order_mark = each("", "\u{feff}")
+  Fs.files[path] =
+    concat([byte_order_mark, blanks.map(row => row.written()).join(""), Fs.files[path]])
+  expect read_month(may, records.estimate) == plain
+
+  write_line(name, "one cell")
+  last_line = Fs.files[path].count(byte => byte == '\n')
+  expect read_month(may, records.estimate) fails BadFile(bad)
+    and bad.name == "{name}.csv"
+    and bad.reason.starts_with("line {last_line}: ")
+}
+
+test "a row above the header isn't skipped if it holds anything" {
+  empty = HalfHour { energy: 0, shortage: 0, surplus: 0, sites: [none, none] }
+  _ = Records { caps: [none, none], half_hours: [empty; half_hour_count], orders: [] }.write()
+  row = each(",,,0", ", ,,", `,",",`, `,"""",`, ",\"\n,,\n\",", `,",,`)
+  Fs.files["pool/shutdowns.csv"] = concat([row, "\n", Fs.files["pool/shutdowns.csv"]])
+  expect read_month(may) fails BadFile { name: "shutdowns.csv", .. }
+}
