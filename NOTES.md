@@ -81,4 +81,5 @@ None.
 - Beside a column named exactly `estimate_percent`, any other about estimates is ignored. Without
   it, the refusal names the first of them, ahead of any fault in the rows.
 - A line whose cells are all empty is a spreadsheet's blank row. It holds no record, and is skipped.
+  Above the header it may have any width. Below it, it needs the header's number of cells.
 - A line that isn't UTF-8, or a row of over 1 MiB, isn't valid CSV, so it's refused in any month.

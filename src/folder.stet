@@ -98,7 +98,10 @@ fn each_raw_row<Row: Csv + Owned>(
   var rows = csv.named_line_reader(',')
   io.reader("{folder}/{name}").each_line(line => {
     had_header = not rows.names.is_empty()
-    match rows.add_line(line) {
+
+    // The reader would take a blank row for the header, but it counts an empty line and skips it.
+    is_skipped = not had_header and not rows.is_mid_row() and is_blank_row(line)
+    match rows.add_line(if is_skipped { line[..0] } else { line }) {
       :need_input => if not had_header and not rows.names.is_empty() { check_header(rows.names) }
       :invalid(kind) => fail invalid_line(name, rows.error_line(), "{kind.message()}")
       :row => {
@@ -125,6 +128,10 @@ fn each_raw_row<Row: Csv + Owned>(
   for column in csv.column_names<Row>() {
     if not rows.names.has(column) { fail BadFile { name, reason: "there's no column {column}" } }
   }
+}
+
+fn is_blank_row(line: [u8]) -> Bool {
+  line.split(',').all(cell => cell.is_empty() or cell == `""`.bytes)
 }
 
 fn invalid_line(name: Str, line: Int, reason: Str) -> BadFile {
