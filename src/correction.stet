@@ -62,6 +62,16 @@ fn earnings_by_owner(statement: Statement) -> Map<Text, Earnings> {
 
 fn payments(statement: Statement) -> Yen { statement.owners.sum(line => line.earnings.payment) }
 
+internal spec fn has_each_site_once(statement: Statement) -> Bool {
+  statement.sites.all_distinct(line => line.site)
+}
+
+internal spec fn count_lost(paid: SiteStatement, now: Statement) -> Int {
+  paid.promised.count(
+    period => not now.sites.any(line => line.site == paid.site and line.promised.has(period))
+  )
+}
+
 // `now` is none if the site is no longer listed.
 fn half_hours_lost(paid: SiteStatement, now: read SiteStatement?) -> Int {
   today = now else return paid.promised.size
@@ -70,6 +80,20 @@ fn half_hours_lost(paid: SiteStatement, now: read SiteStatement?) -> Int {
 }
 
 fn losses(paid: Statement, now: Statement) -> List<Loss> {
+  claim if has_each_site_once(now) {
+    every line in paid.sites {
+      if count_lost(line, now) > 0 { result.any(loss => loss.site == line.site) }
+    }
+  }
+
+  claim if has_each_site_once(now) {
+    every loss in result {
+      loss.half_hours > 0 and any line in paid.sites {
+        loss.site == line.site and loss.half_hours == count_lost(line, now)
+      }
+    }
+  }
+
   today = Map.of(now.sites, line => (line.site, line))
   paid.sites
     .map(line => Loss { site: line.site, half_hours: half_hours_lost(line, today.get(line.site)) })
@@ -77,6 +101,22 @@ fn losses(paid: Statement, now: Statement) -> List<Loss> {
 }
 
 fn owner_changes(paid: Statement, now: Statement) -> List<OwnerChange> {
+  claim if has_each_site_once(now) {
+    every before in paid.sites {
+      every after in now.sites {
+        if before.site == after.site and before.owner != after.owner {
+          result.has(OwnerChange { site: before.site, paid: before.owner, now: after.owner })
+        }
+      }
+    }
+  }
+
+  claim every change in result {
+    change.paid != change.now
+      and paid.sites.any(line => line.site == change.site and line.owner == change.paid)
+      and now.sites.any(line => line.site == change.site and line.owner == change.now)
+  }
+
   today = Map.of(now.sites, line => (line.site, line.owner))
   paid.sites.filter_map(line => {
     owner = try today.get(line.site)
@@ -86,6 +126,28 @@ fn owner_changes(paid: Statement, now: Statement) -> List<OwnerChange> {
 }
 
 fn terms_changes(paid: Statement, now: Statement) -> List<TermsChange> {
+  // This compares whole contracts, so a term that's added later can't be forgotten.
+  claim if now.contracts.all_distinct(own => own.owner) {
+    every before in paid.contracts {
+      every after in now.contracts {
+        if before.owner == after.owner and before != after {
+          result.any(change => change.owner == before.owner)
+        }
+      }
+    }
+  }
+
+  claim every change in result {
+    any before in paid.contracts {
+      any after in now.contracts {
+        before.owner == change.owner
+          and after.owner == change.owner
+          and before != after
+          and every term: Term { change.terms.has(term) == before.differs_in(after, term) }
+      }
+    }
+  }
+
   today = Map.of(now.contracts, own => (own.owner, own))
   paid.contracts.filter_map(before => {
     after = try today.get(before.owner)
@@ -149,6 +211,11 @@ pub fn correct(paid: Statement, now: Statement) -> Correction {
   }
 
   claim result.estimates == now.estimates
+
+  // It tells of all that these three functions find. `a_correction_hides_nothing` relies on this.
+  claim losses(paid, now) returns _ and result.losses == losses(paid, now)
+  claim owner_changes(paid, now) returns _ and result.owner_changes == owner_changes(paid, now)
+  claim terms_changes(paid, now) returns _ and result.terms_changes == terms_changes(paid, now)
 
   (before, after) = (earnings_by_owner(paid), earnings_by_owner(now))
   names = Set.of(before.keys() + after.keys()).keys().sorted()

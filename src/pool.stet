@@ -9,6 +9,7 @@ part pool_spec, pool_lemmas
 
 import time
 import ./contract { Contract, Percent }
+import ./correction { Correction, correct, count_lost, has_each_site_once }
 import ./estimates { EstimatedRun, add_estimate, are_in_order, is_listed }
 import ./half_hour { HalfHour, Limit, Output, Prices, Share, TooLarge, is_too_large, settle }
 import ./ledger { Account, Ledger, shares_of }
@@ -409,6 +410,8 @@ fn Pool.estimates_in(self, periods: [Period]) -> List<EstimatedRun> {
 }
 
 fn Pool.site_statements(self, periods: [Period]) -> List<SiteStatement> {
+  claim @has_sites(result, periods)
+
   @sites.keys().sorted().map(name => {
     site = @sites.get(name) else panic("that's one of its keys")
     promised = periods.filter(period => site.promises.has(period))
@@ -463,6 +466,11 @@ pub fn Pool.statement(self, month: time.YearMonth, estimate: Bool = false) -> St
       is_listed(result.estimates, name, period)
         == (periods.has(period) and @lacks_reading(name, period))
     }
+  }
+
+  // It carries the sites and contracts that it was settled on.
+  claim if succeeds {
+    @has_sites(result.sites, periods) and result.contracts == @sorted_contracts()
   }
 
   if estimate and not @has_reading_in(periods_in(month)) { fail Problem.no_readings(month) }

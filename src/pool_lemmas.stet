@@ -40,3 +40,57 @@ proof fn same_shares(
   require every i in 0..shares.size { (accounts.get(i) == account) == (owners.get(i) == owner) }
   claim shares_of(account, shares, accounts) == shares_of(owner, shares, owners)
 }
+
+proof fn each_site_has_one_line(pool: Pool, statement: Statement, periods: [Period], name: Text) {
+  require pool.has_sites(statement.sites, periods)
+  claim has_each_site_once(statement)
+  claim pool.sites.has(name) == statement.sites.any(line => line.site == name)
+  claim every period in periods {
+    pool.has_promise(name, period)
+      == statement.sites.any(line => line.site == name and line.promised.has(period))
+  }
+
+  prove is_rising(pool.site_names())
+  prove pool.sites.has(name) == pool.site_names().has(name)
+}
+
+proof fn absences_are_counted(
+  pool: Pool,
+  name: Text,
+  site: Site,
+  estimate: Bool,
+  periods: [Period],
+) {
+  require pool.sites.get(name) is some(own) and identical(own, site)
+  require every period in periods { not pool.has_gap(period, estimate) }
+  claim periods.count(period => pool.sites_in(period, estimate).size > 0)
+      - periods.filter(period => site.promises.has(period)).size
+    == periods.count(period => {
+      pool.sites_in(period, estimate).size > 0 and not pool.has_promise(name, period)
+    })
+
+  if periods.last() is some(last) {
+    absences_are_counted(pool, name, site, estimate, periods[..periods.size - 1])
+    prove pool.site_names().has(name)
+    prove if site.promises.has(last) { pool.output_of(name, last, estimate) is not none }
+    prove if site.promises.has(last) { pool.sites_in(last, estimate).has(name) }
+  }
+}
+
+proof fn losses_are_counted(
+  before: Pool,
+  after: Pool,
+  line: SiteStatement,
+  now: Statement,
+  periods: [Period],
+) {
+  require line.promised == periods.filter(period => before.has_promise(line.site, period))
+  require every period in periods {
+    after.has_promise(line.site, period)
+      == now.sites.any(own => own.site == line.site and own.promised.has(period))
+  }
+
+  claim count_lost(line, now) == periods.count(period => {
+    before.has_promise(line.site, period) and not after.has_promise(line.site, period)
+  })
+}
