@@ -49,9 +49,6 @@ proof fn each_site_has_one_line(pool: Pool, statement: Statement, periods: [Peri
     pool.has_promise(name, period)
       == statement.sites.any(line => line.site == name and line.promised.has(period))
   }
-
-  prove is_rising(pool.site_names())
-  prove pool.sites.has(name) == pool.site_names().has(name)
 }
 
 proof fn absences_are_counted(
@@ -73,7 +70,6 @@ proof fn absences_are_counted(
     absences_are_counted(pool, name, site, estimate, periods[..periods.size - 1])
     prove pool.site_names().has(name)
     prove if site.promises.has(last) { pool.output_of(name, last, estimate) is not none }
-    prove if site.promises.has(last) { pool.sites_in(last, estimate).has(name) }
   }
 }
 
