@@ -8,9 +8,9 @@ ln -s "$PWD/records" absolute
 ln -s . here
 ln -s . records/itself
 
-names="records ./records/ records/. $PWD/records current chained absolute here/records records/itself"
-for paid in $names; do
-  for folder in $names; do
+names="records ./records/ records/. current chained absolute here/records records/itself"
+for paid in $names "$PWD/records"; do
+  for folder in $names "$PWD/records"; do
     code=0
     "$PROGRAM" correct "$paid" "$folder" 2027-04 > output 2> errors || code=$?
     if [ $code -ne 2 ] || [ -s output ] || ! grep -q "same folder" errors; then
