@@ -76,7 +76,8 @@ Build it with `stet build`, and try it on the example:
     Aggregator's share     -67
     Owners' payments     1,340
 
-The folder holds six CSV files, each with a header.
+The folder holds six CSV files, each with a header. Blank rows above it are skipped, but count in a
+message's line number.
 
 | File | Columns | |
 |-|-|-|
@@ -103,7 +104,7 @@ anything wrong in the contracts or sites.
 A full month of 10,000 sites, which is 1 GB of CSV, takes about 10 seconds and 2 GB of memory. Each
 half hour looks through all of a site's orders, so with a separate order for every site and half
 hour, it takes about a minute. A correction settles two months in turn, so it takes twice as long,
-in the same memory. The longest list of estimates, with every other reading missing, brings a
+and a tenth more memory. The longest list of estimates, with every other reading missing, brings a
 statement to 30 seconds and 4 GB.
 
 ## Paying on estimates, and correcting the month
@@ -111,9 +112,9 @@ statement to 30 seconds and 4 GB.
 A missing reading stops `statement` and `explain`, unless you give them `--estimate`. Then a site
 that has a promise and no reading is taken to have sent its owner's percentage of its promise, or
 the lowest limit in force if that's less, with nothing from its battery. `explain` gives it the role
-`estimated`, and a statement ends with a list of its estimates. A row whose `kwh` and `battery_kwh`
-are both empty is a missing reading too, but it needs a promise, and can't be a second row for its
-site and half hour. Nothing else is estimated, and a month without one real reading is refused.
+`estimated`, and a statement lists its estimates. A row whose `kwh` and `battery_kwh` are both empty
+is a missing reading too, but it needs a promise, and can't be a second row for its site and half
+hour. Nothing else is estimated, and a month without one real reading is refused.
 
 The percentage is the contract's `estimate_percent`, from 0 to 100. A lower one makes it less likely
 that the owner will have to give money back. A blank cell, or no such column, means 100, and a bad
@@ -208,6 +209,31 @@ again.
 
     $ test -d tmp/april-new && rm -rf tmp/april-paid && mv tmp/april-new tmp/april-paid
 
+## What to check before you pay
+
+The records can't say whether a site really took no part in a half hour, or whether a new owner or
+term applies to the month. So a statement or a correction ends with a block of these lines, after
+any list of estimates, if there's anything to tell. They change no amount, and the exit code is
+still 0. The kinds come in this order, and each is in order of name.
+
+| In a | Line | Meaning |
+|-|-|-|
+| statement | `Half hours without baba-school: 3` | A listed site has no promise in that many of the half hours that the title counts |
+| correction | `Half hours lost for baba-school: 1` | The site has a promise in PAID, and none in FOLDER, for that many of the month's half hours. FOLDER may no longer list it. Half hours gained don't offset those lost |
+| correction | `Owner changed for aoki-barn: Aoki to Doi` | The site is in both folders, under different owners |
+| correction | `Terms changed for Baba: fee_percent, penalty_cap` | The owner is in both folders, and those values differ. 5 equals 5.00, a blank or absent estimate percentage equals 100, and no cap differs from every cap |
+
+These limits remain:
+- **Contracts and sites have no dates.** A correction applies FOLDER's to the whole month. If a line
+  shows a change that only began later, put the month's own owner or terms back in your copy, and
+  run it again before you pay.
+- **A lost order can't be seen.** It excuses nothing, so its site is charged as if there had been
+  none.
+- **A figure that's cut short can't be seen.** If a file ends partway through its last figure, a
+  promise of 10 is read as 1, and a battery's kWh may be read as blank.
+- A statement can't show a half hour that every site has lost, except by the count in its title, nor
+  a site that's gone from sites.csv with all its rows. A correction can, if PAID had them.
+
 ## The library
 
 To use it in your own program, run `stet add PATH/src solar/pool` there, where PATH is this folder.
@@ -215,6 +241,8 @@ Start from src/pool.stet, which reads no files. To settle a single half hour fro
 `settle` in src/half_hour.stet. A pool's `statement` and `breakdown` take `estimate: true`, and
 `correct` compares two statements of a month. To estimate less than the whole promise, give a
 `Contract` an `estimate_percent`, or `Output.estimate` a `percent`. Both are 100 if left out.
+What to check before you pay is in a statement's `sites` and `half_hours_without`, and in a
+correction's `losses`, `owner_changes` and `terms_changes`.
 
 ```stet
 import solar/pool { Pool, Reading }
@@ -308,6 +336,8 @@ Proved of each month's statement:
   those are positive, and of their own batteries' credits.
 - Its list of estimates covers just the month's half hours in which a site has a promise and no
   reading. Its lines are in order of site and time, and no two overlap or could be joined.
+- It has every listed site, in order of name, with a count of just those of its half hours in which
+  that site has no promise.
 
 Proved of a correction between two of those statements:
 - It has one line for each owner in either, in order of name.
@@ -317,14 +347,18 @@ Proved of a correction between two of those statements:
 - The changes in the owners' total payments and the aggregator's share add up to the change in the
   net settlement.
 - It lists the same estimates as today's statement.
+- It tells of a site's lost half hours just when there are some, and counts just those of the month
+  that had a promise from it and now have none, even if the site is no longer listed.
+- For a site that's in both pools, it tells of a new owner, by both names, just when there is one.
+  For an owner who's in both, it tells of new terms just when their two contracts differ.
 
 Where the proofs stop:
-- They can't show that the records are complete. A site with neither a promise nor a reading is left
-  out of that half hour without warning, and a lost order excuses nothing.
-- The command is only tested: reading the files, blank readings, which rows are left out, which
-  folder gets estimates, printing and exit codes. Its rule for whether a row's times were asked for
-  is proved, but not that it applies that rule to every row, with the right dates. The tests use
-  examples, generated files and rows, reads that fail and a full month of 1,000 sites.
+- They can't show that the records are complete. See "What to check before you pay".
+- The command is only tested: reading the files and their headers, blank readings, which rows are
+  left out, which folder gets estimates, refusing the same folder twice, exit codes, and printing,
+  including the lines to check. Its rule for whether a row's times were asked for is proved, but not
+  that it applies that rule to every row, with the right dates. The tests use examples, generated
+  files and rows, reads that fail, real links, the commands above and a full month of 1,000 sites.
 - In the library, these are only tested, mostly against a plain model on generated pools:
   - Who gets a spare yen, or a spare ¥0.00001.
   - The reason that a refusal gives, and reading a time from text.
@@ -336,6 +370,8 @@ Where the proofs stop:
   - That a contract with no percentage is settled as at 100.
   - In a correction: that an owner who's absent from one statement has zeros there, that the owners'
     lines add up to "Owners' payments", and the Paid and Now columns of the totals.
+  - Which terms a correction names as changed, and that it tells of each loss or change once, in
+    order of name.
 - The proofs are about calls that return. Overflow is checked at run time, where it would stop the
   program. That the size limit keeps a month from overflowing is only tested.
 - They rely on the claims of Stet's own libraries, such as those for dates and for splitting money.
