@@ -10,6 +10,11 @@ const expected_correction: Str = embed "../test/correction.out"
 const april = "statement pool 2027-04"
 const explain_noon = "explain pool 2027-04-10T12:00"
 
+// What a refusal says of a bad cell.
+const not_a_time = "must be the start of a half hour, such as 2027-01-08T12:30"
+const not_energy = "must be a number with at most 3 decimal places"
+const empty_energy = "is empty, but {not_energy}"
+
 fn with_example(scene: fn()) {
   scenarios.run(main, autostart: false, () => {
     for (name, contents) in example { write_file("pool/{name}", contents) }
@@ -121,21 +126,9 @@ test "a bad row is refused, with its file and line" with scenarios {
       `line 14: "aoki-barn" already has a promise for 2027-04-10T12:00`,
     ),
     ("shutdowns.csv", "barn,2027-04-30T23:30,2027-05-02T00:00,0", `line 3: there's no site "barn"`),
-    (
-      "promises.csv",
-      "aoki-barn,2027-04-11T12:15,1",
-      "line 14: start: must be the start of a half hour, such as 2027-01-08T12:30",
-    ),
-    (
-      "promises.csv",
-      "aoki-barn,2027-04-11T12:00,0.0001",
-      "line 14: kwh: must be a number with at most 3 decimal places",
-    ),
-    (
-      "readings.csv",
-      "aoki-barn,2027-04-11T12:00,,",
-      "line 14: kwh: is empty, but must be a number with at most 3 decimal places",
-    ),
+    ("promises.csv", "aoki-barn,2027-04-11T12:15,1", "line 14: start: {not_a_time}"),
+    ("promises.csv", "aoki-barn,2027-04-11T12:00,0.0001", "line 14: kwh: {not_energy}"),
+    ("readings.csv", "aoki-barn,2027-04-11T12:00,,", "line 14: kwh: {empty_energy}"),
     (
       "readings.csv",
       "aoki-barn,2027-04-11T12:00",
@@ -200,13 +193,17 @@ test "a missing file or a wrong command line exits with 2" with scenarios {
   })
 }
 
+// Leaves each file with just its header.
+fn empty_files() {
+  for (name, _) in example {
+    write_file("pool/{name}", "{contents_of(name).lines()[0]}\n")
+  }
+}
+
 // Starts from files that hold only their headers, and prices for three half hours from noon.
 fn with_empty_pool(scene: fn()) {
   with_example(() => {
-    for (name, _) in example {
-      write_file("pool/{name}", "{contents_of(name).lines()[0]}\n")
-    }
-
+    empty_files()
     for clock in ["12:00", "12:30", "13:00"] { append("prices.csv", "{at(clock)},10,30,5") }
     scene()
   })
@@ -503,10 +500,8 @@ test "a breakdown leaves out other half hours' rows, whatever else they hold" wi
 }
 
 test "a bad row is refused unless it's plainly about another month" with scenarios {
-  not_energy = "is empty, but must be a number with at most 3 decimal places"
-  not_a_time = "must be the start of a half hour, such as 2027-01-08T12:30"
   (name, row, reason) = each(
-    ("readings.csv", "barn,2027-04-30T23:30,,", "line 4: kwh: {not_energy}"),
+    ("readings.csv", "barn,2027-04-30T23:30,,", "line 4: kwh: {empty_energy}"),
     ("readings.csv", "barn,2027-05-01T12:15,1,", "line 4: start: {not_a_time}"),
     (
       "readings.csv",
@@ -514,7 +509,11 @@ test "a bad row is refused unless it's plainly about another month" with scenari
       "line 4: a row has a different number of cells than the header",
     ),
     ("readings.csv", `barn,2027-05-01T12:00,"1,`, "line 4: a quote isn't closed"),
-    ("shutdowns.csv", "barn,2027-03-31T08:00,2027-05-01T16:00,", "line 2: limit_kwh: {not_energy}"),
+    (
+      "shutdowns.csv",
+      "barn,2027-03-31T08:00,2027-05-01T16:00,",
+      "line 2: limit_kwh: {empty_energy}",
+    ),
     ("shutdowns.csv", "barn,2027-05-01T08:00,,0", "line 2: until: {not_a_time}"),
     (
       "shutdowns.csv",
@@ -646,7 +645,6 @@ test "a month without one real reading is refused, but its half hours are shown"
 }
 
 test "with estimates, a blank reading is refused if its row is wrong" with scenarios {
-  not_energy = "must be a number with at most 3 decimal places"
   repeated = `"barn" already has a reading for 2027-04-10T`
   (rows, reason) = each(
     ("mill,{at("11:30")},,", `line 13: there's no site "mill"`),
@@ -654,9 +652,9 @@ test "with estimates, a blank reading is refused if its row is wrong" with scena
     ("barn,{at("11:00")},,", "line 13: {repeated}11:00"),
     ("barn,{at("11:30")},,\nbarn,{at("11:30")},,", "line 14: {repeated}11:30"),
     ("barn,{at("11:30")},,\nbarn,2027-04-10 11:30:00,8,", "line 14: {repeated}11:30"),
-    ("barn,{at("11:30")},,{each("0", "5", "n/a")}", "line 13: kwh: is empty, but {not_energy}"),
+    ("barn,{at("11:30")},,{each("0", "5", "n/a")}", "line 13: kwh: {empty_energy}"),
     ("barn,{at("11:30")}, ,", "line 13: kwh: {not_energy}"),
-    ("barn,,,", "line 13: start: must be the start of a half hour, such as 2027-01-08T12:30"),
+    ("barn,,,", "line 13: start: {not_a_time}"),
   )
 
   with_gaps(() => {
@@ -736,9 +734,8 @@ test "a final correction can't hide a gap" with scenarios {
     expect run_command("statement pool 2027-04") == refusal(gap)
     expect run_command("correct may07 pool 2027-04") == refusal("pool: {gap}")
     add_readings("barn", [("12:30", ",")])
-    empty = "kwh: is empty, but must be a number with at most 3 decimal places"
     expect run_command("correct may07 pool 2027-04")
-      == refusal("pool: readings.csv: line 17: {empty}")
+      == refusal("pool: readings.csv: line 17: kwh: {empty_energy}")
   })
 }
 
@@ -799,12 +796,10 @@ test "two equal copies give a correction of zeros" with scenarios {
 
 test "the example, paid without the barn's readings and then corrected" with scenarios {
   with_example(() => {
-    copy_pool_to("paid")
-    early = contents_of("readings.csv").lines().filter(line => not line.contains("aoki-barn"))
-    write_file("paid/readings.csv", early.join("\n"))
-    expect run_command("statement paid 2027-04 --estimate")
-      == CommandResult { stdout: expected_estimated }
-    expect run_command("correct paid pool 2027-04") == CommandResult { stdout: expected_correction }
+    copy_pool_to("now")
+    lose_rows("aoki-barn", ["readings.csv"])
+    expect run_command("{april} --estimate") == CommandResult { stdout: expected_estimated }
+    expect run_command("correct pool now 2027-04") == CommandResult { stdout: expected_correction }
   })
 }
 
@@ -981,6 +976,19 @@ test "a percentage of 100, a blank and no column all give the same answers" with
   })
 }
 
+// Expects that "pool" is refused, with or without estimates. A correction compares it with "good".
+fn expect_every_command_refuses(message: Str) {
+  for flag in ["", " --estimate"] {
+    for command in [april, explain_noon] {
+      expect run_command("{command}{flag}") == refusal(message)
+    }
+
+    for folders in ["good pool", "pool good"] {
+      expect run_command("correct {folders} 2027-04{flag}") == refusal("pool: {message}")
+    }
+  }
+}
+
 test "a bad percentage is refused, with or without estimates" with scenarios {
   (percent, reason) = each(
     ("100.01", "must be from 0 to 100"),
@@ -993,16 +1001,7 @@ test "a bad percentage is refused, with or without estimates" with scenarios {
     end_outage()
     copy_pool_to("good")
     set_percentages(percent, "")
-    message = "contracts.csv: line 2: estimate_percent: {reason}"
-    for flag in ["", " --estimate"] {
-      for command in [april, explain_noon] {
-        expect run_command("{command}{flag}") == refusal(message)
-      }
-
-      for folders in ["good pool", "pool good"] {
-        expect run_command("correct {folders} 2027-04{flag}") == refusal("pool: {message}")
-      }
-    }
+    expect_every_command_refuses("contracts.csv: line 2: estimate_percent: {reason}")
   })
 }
 
@@ -1019,17 +1018,9 @@ test "every command refuses a slip in the percentages' header" with scenarios {
         Chiba,7.5,50,1000,90
         """,
     )
-    message =
+    expect_every_command_refuses(
       `contracts.csv: there's no column estimate_percent, but there's one named "Estimate_percent"`
-    for flag in [" --estimate", ""] {
-      for command in [april, explain_noon] {
-        expect run_command("{command}{flag}") == refusal(message)
-      }
-
-      for folders in ["good pool", "pool good"] {
-        expect run_command("correct {folders} 2027-04{flag}") == refusal("pool: {message}")
-      }
-    }
+    )
 
     replace_in("contracts.csv", "Estimate", "estimate")
     expect run_command("{april} --estimate").stdout.lines()[3].ends_with(" 621")
@@ -1219,8 +1210,12 @@ test "a count of half hours has commas, as the title's does" with scenarios {
     append("readings.csv", month.map(start => "barn,{start},1,\nshop,{start},1,").join("\n"))
     copy_pool_to("paid")
     lose_rows("shop")
-    expect_told(run_command("statement pool 2027-05"), 5, ["Half hours without shop: 1,488"])
-    expect_told(run_command("correct paid pool 2027-05"), 3, ["Half hours lost for shop: 1,488"])
+    expect_told(run_command("statement pool 2027-05"), :statement, [
+      "Half hours without shop: 1,488",
+    ])
+    expect_told(run_command("correct paid pool 2027-05"), :correction, [
+      "Half hours lost for shop: 1,488",
+    ])
   })
 }
 
@@ -1263,10 +1258,7 @@ fn DrawnFolder.has_contract(self, owner: Int) -> Bool {
 }
 
 fn DrawnFolder.write(self, folder: Path) {
-  for (name, _) in example {
-    write_file("pool/{name}", "{contents_of(name).lines()[0]}\n")
-  }
-
+  empty_files()
   write_file("pool/contracts.csv", "owner,{term_names.join(",")}\n")
   for i, owner in @owners {
     cells = List.filled_by(term_names.size, n => {
@@ -1308,10 +1300,17 @@ fn by_name(names: [Text]) -> List<(Int, Text)> {
     .sorted_by(((_, name)) => name)
 }
 
-// Expects that the first `paragraphs`, and any list of estimates, are followed by just `lines`.
-fn expect_told(answer: CommandResult, paragraphs: Size, lines: [Text]) {
+// How many paragraphs each report always has, counting its title.
+table Report | paragraphs: Size {
+  statement  | 5
+  correction | 3
+}
+
+// Expects that the report's usual paragraphs, and any list of estimates, are followed by just
+// `lines`.
+fn expect_told(answer: CommandResult, kind: Report, lines: [Text]) {
   expect (answer.exit_code, answer.stderr) == (0, "")
-  rest = answer.stdout.split_text("\n\n")[paragraphs..].map(text => "{text}")
+  rest = answer.stdout.split_text("\n\n")[kind.paragraphs..].map(text => "{text}")
   told = if rest.first() is some(first) and first.starts_with("Estimated site") {
     rest[1..]
   } else {
@@ -1336,7 +1335,7 @@ test "a statement tells of each half hour that a site has no part in" (drawn: Dr
 
   with_example(() => {
     drawn.write("now")
-    expect_told(run_command("statement now 2027-04 --estimate"), 5, lines)
+    expect_told(run_command("statement now 2027-04 --estimate"), :statement, lines)
   })
 }
 
@@ -1369,6 +1368,6 @@ test "a correction tells of every change" (paid: DrawnFolder, now: DrawnFolder) 
   with_example(() => {
     paid.write("paid")
     now.write("now")
-    expect_told(run_command("correct paid now 2027-04 --estimate"), 3, lines)
+    expect_told(run_command("correct paid now 2027-04 --estimate"), :correction, lines)
   })
 }
