@@ -1,36 +1,17 @@
-// These tests run the real main on a simulated machine, which has the example in the folder "pool".
-import server/scenarios { CommandResult, read_file, run_command, write_file }
-import ./units { Kwh }
+// Runs the real main on the example. The command's other tests are in command/, by subject.
+import server/scenarios { CommandResult, run_command, write_file }
+import ./command/helpers {
+  add_order, add_output, add_owner, add_readings, append, april, at, contents_of, copy_pool_to,
+  empty_energy, empty_files, example, expected_breakdown, expected_statement, explain_noon,
+  lose_rows, not_a_time, not_energy, printed, refusal, replace_in, with_empty_pool, with_example,
+  with_gaps,
+}
 
-const example = embed "../example/"
-const expected_statement: Str = embed "../test/statement.out"
-const expected_breakdown: Str = embed "../test/explain.out"
 const expected_estimated: Str = embed "../test/estimated.out"
 const expected_correction: Str = embed "../test/correction.out"
-const april = "statement pool 2027-04"
-const explain_noon = "explain pool 2027-04-10T12:00"
 
-// What a refusal says of a bad cell.
-const not_a_time = "must be the start of a half hour, such as 2027-01-08T12:30"
-const not_energy = "must be a number with at most 3 decimal places"
-const empty_energy = "is empty, but {not_energy}"
-
-fn with_example(scene: fn()) {
-  scenarios.run(main, autostart: false, () => {
-    for (name, contents) in example { write_file("pool/{name}", contents) }
-    scene()
-  })
-}
-
-fn contents_of(name: Str) -> Text {
-  read_file("pool/{name}") else panic("the example has that file")
-}
-
-fn append(name: Str, line: Str) { write_file("pool/{name}", "{contents_of(name)}{line}\n") }
-
-fn refusal(message: Str) -> CommandResult {
-  CommandResult { exit_code: 1, stderr: "solar-pool: {message}\n" }
-}
+// Runs `scene` on a simulated machine that has the command, which is private to this module.
+pub fn with_main(scene: fn()) { scenarios.run(main, autostart: false, scene) }
 
 test "the example's statement" with scenarios {
   with_example(() => {
@@ -192,40 +173,6 @@ test "a missing file or a wrong command line exits with 2" with scenarios {
     expect run_command("statement pool April").exit_code == 2
   })
 }
-
-// Leaves each file with just its header.
-fn empty_files() {
-  for (name, _) in example {
-    write_file("pool/{name}", "{contents_of(name).lines()[0]}\n")
-  }
-}
-
-// Starts from files that hold only their headers, and prices for three half hours from noon.
-fn with_empty_pool(scene: fn()) {
-  with_example(() => {
-    empty_files()
-    for clock in ["12:00", "12:30", "13:00"] { append("prices.csv", "{at(clock)},10,30,5") }
-    scene()
-  })
-}
-
-fn at(clock: Str) -> Text { "2027-04-10T{clock}" }
-
-fn add_owner(owner: Str, sites: [Str], terms: Str = "5,50,") {
-  append("contracts.csv", "{owner},{terms}")
-  for site in sites { append("sites.csv", "{site},{owner}") }
-}
-
-fn add_output(site: Str, promised: Kwh, metered: Kwh, battery: Str = "", clock: Str = "12:00") {
-  append("promises.csv", "{site},{at(clock)},{promised}")
-  append("readings.csv", "{site},{at(clock)},{metered},{battery}")
-}
-
-fn add_order(site: Str, limit: Kwh, from: Str = "12:00", until: Str = "12:30") {
-  append("shutdowns.csv", "{site},{at(from)},{at(until)},{limit}")
-}
-
-fn printed(lines: Str) -> CommandResult { CommandResult { stdout: "{lines}\n" } }
 
 test "errors that cancel are shown as offset, and cost nothing" with scenarios {
   with_empty_pool(() => {
@@ -536,34 +483,6 @@ test "a missing column is refused at the first row, even one about another month
   })
 }
 
-// Four sites and four half hours. The barn lacks two readings, and the school three.
-fn with_gaps(scene: fn()) {
-  with_empty_pool(() => {
-    add_owner("Aoki", ["barn", "house"], terms: "5.00,0.00,250")
-    add_owner("Baba", ["school"], terms: "5.00,0.00,")
-    add_owner("Chiba", ["shop"], terms: "7.50,50.00,1000")
-    write_file("pool/prices.csv", "start,energy,shortage,surplus\n")
-    for clock in ["11:00", "11:30", "12:00", "12:30"] {
-      append("prices.csv", "{at(clock)},10.00,20.00,5.00")
-      for (site, kwh) in [("barn", 20), ("house", 3), ("school", 40), ("shop", 10)] {
-        append("promises.csv", "{site},{at(clock)},{kwh}")
-      }
-    }
-
-    add_readings("barn", [("11:00", "10,"), ("12:00", "19,")])
-    add_readings("house", [("11:00", "3,"), ("11:30", "3,"), ("12:00", "4,"), ("12:30", "3,")])
-    add_readings("school", [("11:00", "40,")])
-    add_readings("shop", [("11:00", "10,"), ("11:30", "15,5"), ("12:00", "8,"), ("12:30", "10,")])
-    add_order("school", 25)
-    add_order("school", 0, from: "12:30", until: "13:00")
-    scene()
-  })
-}
-
-fn add_readings(site: Str, readings: [(Str, Str)]) {
-  for (clock, figures) in readings { append("readings.csv", "{site},{at(clock)},{figures}") }
-}
-
 test "a statement on estimates ends with a list of them" with scenarios {
   with_gaps(() => {
     if each(false, true) { add_readings("school", [("12:00", ",")]) }
@@ -663,10 +582,6 @@ test "with estimates, a blank reading is refused if its row is wrong" with scena
   })
 }
 
-fn copy_pool_to(folder: Path) {
-  for (name, _) in example { write_file("{folder}/{name}", contents_of(name)) }
-}
-
 // The month was paid on "may07". Since then, "pool" has had all but the barn's last reading.
 fn with_late_readings(scene: fn()) {
   with_gaps(() => {
@@ -677,10 +592,6 @@ fn with_late_readings(scene: fn()) {
     add_readings("barn", [("11:30", "8,")])
     scene()
   })
-}
-
-fn replace_in(name: Str, was: Str, now: Str) {
-  write_file("pool/{name}", contents_of(name).replace(was, now))
 }
 
 test "a correction says what each owner is owed, or must give back" with scenarios {
@@ -1027,14 +938,6 @@ test "every command refuses a slip in the percentages' header" with scenarios {
   })
 }
 
-// Removes the promises and readings whose lines have `words`, such as a site's name or a time.
-fn lose_rows(words: Str, names: [Str] = ["promises.csv", "readings.csv"]) {
-  for name in names {
-    kept = contents_of(name).lines().filter(line => not line.contains(words))
-    write_file("pool/{name}", "{kept.join("\n")}\n")
-  }
-}
-
 test "a statement tells of a site whose rows are all lost" with scenarios {
   with_example(() => {
     lose_rows("baba-school")
@@ -1238,6 +1141,7 @@ data DrawnSite { is_unlisted: Bool, owner: OwnerNumber, rows: [Rows; 5] }
 
 // A term has one of three values, and each value has two spellings.
 type TermValue = Int where 0 <= it < 3
+
 data DrawnTerm { value: TermValue, is_respelled: Bool }
 
 const term_names: List<Text> = ["fee_percent", "battery_percent", "penalty_cap", "estimate_percent"]
@@ -1251,6 +1155,7 @@ const spellings: List<List<(Text, Text)>> = [
 
 // An owner who has a site has a contract, even if they've left.
 data DrawnOwner { has_left: Bool, terms: [DrawnTerm; 4] }
+
 data DrawnFolder { sites: [DrawnSite; 4], owners: [DrawnOwner; 3] }
 
 fn DrawnFolder.has_contract(self, owner: Int) -> Bool {
