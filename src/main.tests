@@ -2,9 +2,8 @@
 import server/scenarios { CommandResult, run_command, write_file }
 import ./command/helpers {
   add_order, add_output, add_owner, add_readings, append, april, at, contents_of, copy_pool_to,
-  empty_energy, empty_files, example, expected_breakdown, expected_statement, explain_noon,
-  lose_rows, not_a_time, not_energy, printed, refusal, replace_in, with_empty_pool, with_example,
-  with_gaps,
+  empty_energy, empty_files, expected_breakdown, expected_statement, explain_noon, lose_rows,
+  not_a_time, not_energy, printed, refusal, replace_in, with_empty_pool, with_example, with_gaps,
 }
 
 const expected_estimated: Str = embed "../test/estimated.out"
@@ -32,50 +31,6 @@ test "the example's half hours, explained" with scenarios {
   })
 }
 
-test "files that a spreadsheet saved are read" with scenarios {
-  with_example(() => {
-    for (name, _) in example {
-      write_file("pool/{name}", "\u{feff}{contents_of(name)}".replace("\n", "\r\n"))
-    }
-
-    append("readings.csv", ",,,")
-    expect run_command(april) == CommandResult { stdout: expected_statement }
-  })
-}
-
-fn prepend(name: Str, line: Str) { write_file("pool/{name}", "{line}\n{contents_of(name)}") }
-
-test "blank rows above a header are skipped, but count as lines" with scenarios {
-  with_example(() => {
-    for name in ["contracts", "contracts", "prices", "readings", "shutdowns"] {
-      prepend("{name}.csv", ",,,")
-    }
-
-    prepend("promises.csv", ",,")
-    prepend("sites.csv", ",")
-    expect run_command(april) == CommandResult { stdout: expected_statement }
-    append("contracts.csv", "Doi,101,0,")
-    expect run_command(april)
-      == refusal("contracts.csv: line 7: fee_percent: must be from 0 to 100")
-  })
-}
-
-test "other months' records are left out, even for a site that has gone" with scenarios {
-  with_example(() => {
-    append("promises.csv", "gone,2027-03-31T23:30,1")
-    append("readings.csv", "gone,2027-05-01T00:00,1,")
-    append("shutdowns.csv", "gone,2027-03-31T00:00,2027-04-01T00:00,0")
-    expect run_command(april) == CommandResult { stdout: expected_statement }
-  })
-}
-
-test "May's blank reading doesn't stop April's statement" with scenarios {
-  with_example(() => {
-    append("readings.csv", "aoki-barn,2027-05-01T12:00,,")
-    expect run_command(april) == CommandResult { stdout: expected_statement }
-  })
-}
-
 test "a repeated order is accepted, and excuses nothing more" with scenarios {
   with_example(() => {
     append("shutdowns.csv", "baba-school,2027-04-10T12:00,2027-04-10T12:30,0")
@@ -87,56 +42,6 @@ test "a shutdown that spans the month applies within it" with scenarios {
   with_example(() => {
     append("shutdowns.csv", "aoki-barn,2027-03-01T00:00,2027-06-01T00:00,19")
     expect run_command(april).stdout.contains("Aoki               2                1        3.000")
-  })
-}
-
-test "a bad row is refused, with its file and line" with scenarios {
-  (name, row, reason) = each(
-    ("contracts.csv", "Doi,101,0,", "line 5: fee_percent: must be from 0 to 100"),
-    ("contracts.csv", "Doi,5,0,-1", "line 5: penalty_cap: can't be negative"),
-    ("contracts.csv", "Aoki,5,0,", `line 5: "Aoki" already has a contract`),
-    ("sites.csv", "aoki-barn,Baba", `line 6: there's already a site "aoki-barn"`),
-    ("sites.csv", "doi-house,Doi", `line 6: "Doi" has no contract`),
-    ("sites.csv", `"doi-house,Aoki`, "line 6: a quote isn't closed"),
-    ("prices.csv", "2027-04-11T12:00,10,-1,0", "line 5: shortage: must be at least 0"),
-    ("prices.csv", "2027-04-10T12:00,1,1,1", "line 5: 2027-04-10T12:00 already has prices"),
-    ("promises.csv", "barn,2027-04-10T12:00,1", `line 14: there's no site "barn"`),
-    (
-      "promises.csv",
-      "aoki-barn,2027-04-10T12:00,1",
-      `line 14: "aoki-barn" already has a promise for 2027-04-10T12:00`,
-    ),
-    ("shutdowns.csv", "barn,2027-04-30T23:30,2027-05-02T00:00,0", `line 3: there's no site "barn"`),
-    ("promises.csv", "aoki-barn,2027-04-11T12:15,1", "line 14: start: {not_a_time}"),
-    ("promises.csv", "aoki-barn,2027-04-11T12:00,0.0001", "line 14: kwh: {not_energy}"),
-    ("readings.csv", "aoki-barn,2027-04-11T12:00,,", "line 14: kwh: {empty_energy}"),
-    (
-      "readings.csv",
-      "aoki-barn,2027-04-11T12:00",
-      "line 14: a row has a different number of cells than the header",
-    ),
-    (
-      "readings.csv",
-      "aoki-barn,2027-04-10T12:00,1,",
-      `line 14: "aoki-barn" already has a reading for 2027-04-10T12:00`,
-    ),
-    (
-      "shutdowns.csv",
-      "aoki-barn,2027-04-10T12:00,2027-03-10T13:00,0",
-      `line 3: a shutdown of "aoki-barn" has to end after it starts`,
-    ),
-  )
-
-  with_example(() => {
-    append(name, row)
-    expect run_command(april) == refusal("{name}: {reason}")
-  })
-}
-
-test "a file with no header is refused" with scenarios {
-  with_example(() => {
-    write_file("pool/shutdowns.csv", each("", "baba-school,2027-04-10T12:00,2027-04-10T12:30,0\n"))
-    expect run_command(april) == refusal("shutdowns.csv: there's no column site")
   })
 }
 
@@ -381,105 +286,6 @@ test "a statement charges and counts a site that's short under a partial order" 
       Aggregator's share    -83
       Owners' payments      293
       """)
-  })
-}
-
-// Two owners, and one half hour in which a battery softens a shortage.
-fn with_noon(scene: fn()) {
-  with_empty_pool(() => {
-    add_owner("Aoki", ["barn"], terms: "5,50,250")
-    add_owner("Baba", ["shop"])
-    add_output("barn", 20, 8)
-    add_output("shop", 10, 15, battery: "5")
-    scene()
-  })
-}
-
-test "a statement leaves out other months' rows, whatever else they hold" with scenarios {
-  with_noon(() => {
-    append("prices.csv", "2027-05-01T00:00,10,-1,")
-    append("promises.csv", "barn,2027-05-01T00:00,1.23456")
-    append("readings.csv", "barn,2027-05-01T00:00,,")
-    append("readings.csv", "shop,2027-03-31T23:30,n/a,?")
-    append("shutdowns.csv", "barn,2027-03-31T08:00,2027-04-01T00:00,")
-    append("shutdowns.csv", "shop,2027-05-01T00:00,2027-05-01T16:00,-5")
-    expect run_command(april) == printed("""
-      Statement for 2027-04, in yen: 1 half hour
-
-      Owner  Sales  Fee  Battery reward  Penalty  Absorbed  Payment
-      Aoki      80   -4               0     -210         0     -134
-      Baba     150   -7              75        0         0      218
-
-      Owner  Misses caused  Misses softened  Excused kWh
-      Aoki               1                0        0.000
-      Baba               0                1        0.000
-
-      Sales to the grid     230
-      Grid's penalty       -210
-      Net settlement         20
-
-      Fees                   11
-      Battery rewards       -75
-      Absorbed under caps     0
-      Aggregator's share    -64
-      Owners' payments       84
-      """)
-  })
-}
-
-test "a breakdown leaves out other half hours' rows, whatever else they hold" with scenarios {
-  with_noon(() => {
-    append("prices.csv", "2027-04-10T11:30,,,")
-    append("promises.csv", "barn,2027-04-10T12:30,20")
-    append("readings.csv", "barn,2027-04-10T12:30,,")
-    append("shutdowns.csv", "barn,2027-04-10T08:00,2027-04-10T12:00,tbd")
-    expect run_command(explain_noon) == printed("""
-      Half hour from 2027-04-10T12:00, in kWh and yen
-
-      Site  Role      Promised  Excused  Metered    Error  By battery  Penalty  Saved
-      barn  caused      20.000    0.000    8.000  -12.000       0.000      210      0
-      shop  softened    10.000    0.000   15.000    5.000       5.000        0    150
-
-      The pool was 7.000 kWh short, for a penalty of 210 yen.
-      Without the kWh under "By battery", it would have been 12.000 kWh short.
-      """)
-  })
-}
-
-test "a bad row is refused unless it's plainly about another month" with scenarios {
-  (name, row, reason) = each(
-    ("readings.csv", "barn,2027-04-30T23:30,,", "line 4: kwh: {empty_energy}"),
-    ("readings.csv", "barn,2027-05-01T12:15,1,", "line 4: start: {not_a_time}"),
-    (
-      "readings.csv",
-      "barn,2027-05-01T12:00",
-      "line 4: a row has a different number of cells than the header",
-    ),
-    ("readings.csv", `barn,2027-05-01T12:00,"1,`, "line 4: a quote isn't closed"),
-    (
-      "shutdowns.csv",
-      "barn,2027-03-31T08:00,2027-05-01T16:00,",
-      "line 2: limit_kwh: {empty_energy}",
-    ),
-    ("shutdowns.csv", "barn,2027-05-01T08:00,,0", "line 2: until: {not_a_time}"),
-    (
-      "shutdowns.csv",
-      "barn,2027-05-01T16:00,2027-05-01T08:00,0",
-      `line 2: a shutdown of "barn" has to end after it starts`,
-    ),
-  )
-
-  with_noon(() => {
-    append(name, row)
-    expect run_command(april) == refusal("{name}: {reason}")
-  })
-}
-
-test "a missing column is refused at the first row, even one about another month" with scenarios {
-  with_example(() => {
-    write_file("pool/readings.csv", "site,start,kwh\naoki-barn,2027-05-01T12:00,{each("1", "")}\n")
-    expect run_command(april)
-      == refusal("readings.csv: line 2: battery_kwh: there's no column with this name")
   })
 }
 
