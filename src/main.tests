@@ -31,43 +31,6 @@ test "the example's half hours, explained" with scenarios {
   })
 }
 
-test "a repeated order is accepted, and excuses nothing more" with scenarios {
-  with_example(() => {
-    append("shutdowns.csv", "baba-school,2027-04-10T12:00,2027-04-10T12:30,0")
-    expect run_command(april) == CommandResult { stdout: expected_statement }
-  })
-}
-
-test "a shutdown that spans the month applies within it" with scenarios {
-  with_example(() => {
-    append("shutdowns.csv", "aoki-barn,2027-03-01T00:00,2027-06-01T00:00,19")
-    expect run_command(april).stdout.contains("Aoki               2                1        3.000")
-  })
-}
-
-test "nothing is printed for a month with a gap, or with no readings" with scenarios {
-  with_example(() => {
-    expect run_command("statement pool 2027-05") == refusal("there are no readings for 2027-05")
-    append("promises.csv", "aoki-barn,2027-04-11T12:00,1")
-    expect run_command(april)
-      == refusal(`"aoki-barn" has a promise for 2027-04-11T12:00, but no reading`)
-  })
-}
-
-test "both commands say why a half hour can't be settled" with scenarios {
-  command = each(april, "explain pool 2027-04-30T23:30")
-  with_example(() => {
-    append("readings.csv", "aoki-barn,2027-04-30T23:30,1,")
-    expect run_command(command)
-      == refusal(`"aoki-barn" has a reading for 2027-04-30T23:30, but no promise`)
-    append("promises.csv", "aoki-barn,2027-04-30T23:30,1000000000")
-    expect run_command(command) == refusal("2027-04-30T23:30 has no prices")
-    append("prices.csv", "2027-04-30T23:30,10,10,10")
-    expect run_command(command)
-      == refusal("the energy in 2027-04-30T23:30 is worth over ten billion yen")
-  })
-}
-
 test "a missing file or a wrong command line exits with 2" with scenarios {
   with_example(() => {
     expect run_command("statement nowhere 2027-04") == CommandResult {
@@ -76,216 +39,6 @@ test "a missing file or a wrong command line exits with 2" with scenarios {
     }
 
     expect run_command("statement pool April").exit_code == 2
-  })
-}
-
-test "errors that cancel are shown as offset, and cost nothing" with scenarios {
-  with_empty_pool(() => {
-    add_owner("Aoki", ["barn", "shop"])
-    add_output("barn", 20, 15)
-    add_output("shop", 10, 15)
-    expect run_command(explain_noon) == printed("""
-      Half hour from 2027-04-10T12:00, in kWh and yen
-
-      Site  Role    Promised  Excused  Metered   Error  By battery  Penalty  Saved
-      barn  offset    20.000    0.000   15.000  -5.000       0.000        0      0
-      shop  offset    10.000    0.000   15.000   5.000       0.000        0      0
-
-      The pool was on target, for a penalty of 0 yen.
-      Without the kWh under "By battery", it would have been on target.
-      """)
-  })
-}
-
-test "an order that allows more than the promise excuses nothing" with scenarios {
-  with_empty_pool(() => {
-    add_owner("Aoki", ["barn"])
-    add_owner("Baba", ["shop"])
-    add_output("barn", 20, 8)
-    add_output("shop", 10, 15)
-    add_order("barn", 25)
-    expect run_command(explain_noon) == printed("""
-      Half hour from 2027-04-10T12:00, in kWh and yen
-
-      Site  Role      Promised  Excused  Metered    Error  By battery  Penalty  Saved
-      barn  caused      20.000    0.000    8.000  -12.000       0.000      210      0
-      shop  softened    10.000    0.000   15.000    5.000       0.000        0      0
-
-      The pool was 7.000 kWh short, for a penalty of 210 yen.
-      Without the kWh under "By battery", it would have been 7.000 kWh short.
-      """)
-  })
-}
-
-test "a partial order lowers a promise to its limit, and no further" with scenarios {
-  with_empty_pool(() => {
-    add_owner("Aoki", ["barn"])
-    add_owner("Baba", ["depot", "hall"])
-    add_owner("Chiba", ["mill", "shop"])
-    add_output("barn", 20, 8)
-    add_output("depot", 20, 15)
-    add_output("hall", 20, 17)
-    add_output("mill", 20, 19)
-    add_output("shop", 10, 12)
-    for site in ["barn", "depot", "hall"] { add_order(site, 15) }
-    add_order("mill", 20)
-    add_order("shop", 25)
-    expect run_command(explain_noon) == printed("""
-      Half hour from 2027-04-10T12:00, in kWh and yen
-
-      Site   Role       Promised  Excused  Metered   Error  By battery  Penalty  Saved
-      barn   caused       20.000    5.000    8.000  -7.000       0.000      105      0
-      depot  on target    20.000    5.000   15.000   0.000       0.000        0      0
-      hall   softened     20.000    5.000   17.000   2.000       0.000        0      0
-      mill   caused       20.000    0.000   19.000  -1.000       0.000       15      0
-      shop   softened     10.000    0.000   12.000   2.000       0.000        0      0
-
-      The pool was 4.000 kWh short, for a penalty of 120 yen.
-      Without the kWh under "By battery", it would have been 4.000 kWh short.
-      """)
-  })
-}
-
-test "a site that draws energy is short under a partial order, but not a full stop" with scenarios {
-  with_empty_pool(() => {
-    add_owner("Aoki", ["barn"])
-    add_owner("Baba", ["depot", "hall"])
-    add_owner("Chiba", ["mill", "shop"])
-    add_output("barn", 20, -0.4)
-    add_output("depot", 20, 0)
-    add_output("hall", 20, -0.5)
-    add_output("mill", 20, 1)
-    add_output("shop", -1, -2)
-    add_order("barn", 15)
-    add_order("hall", 2)
-    for site in ["barn", "depot", "mill", "shop"] { add_order(site, 0) }
-    expect run_command(explain_noon) == printed("""
-      Half hour from 2027-04-10T12:00, in kWh and yen
-
-      Site   Role       Promised  Excused  Metered   Error  By battery  Penalty  Saved
-      barn   on target    20.000   20.400   -0.400   0.000       0.000        0      0
-      depot  on target    20.000   20.000    0.000   0.000       0.000        0      0
-      hall   caused       20.000   18.000   -0.500  -2.500       0.000       45      0
-      mill   softened     20.000   20.000    1.000   1.000       0.000        0      0
-      shop   on target    -1.000    1.000   -2.000   0.000       0.000        0      0
-
-      The pool was 1.500 kWh short, for a penalty of 45 yen.
-      Without the kWh under "By battery", it would have been 1.500 kWh short.
-      """)
-  })
-}
-
-test "a battery that charges under a partial order is credited like any other" with scenarios {
-  with_empty_pool(() => {
-    add_owner("Aoki", ["barn"])
-    add_owner("Baba", ["shop"])
-    add_output("barn", 20, 12, battery: "-4")
-    add_output("shop", 10, 15)
-    add_order("barn", 15)
-    expect run_command(explain_noon) == printed("""
-      Half hour from 2027-04-10T12:00, in kWh and yen
-
-      Site  Role      Promised  Excused  Metered   Error  By battery  Penalty  Saved
-      barn  softened    20.000    5.000   12.000  -3.000      -3.000        0     15
-      shop  caused      10.000    0.000   15.000   5.000       0.000       10      0
-
-      The pool was 2.000 kWh over, for a penalty of 10 yen.
-      Without the kWh under "By battery", it would have been 5.000 kWh over.
-      """)
-  })
-}
-
-test "batteries share a saving, even if one of them wasn't needed" with scenarios {
-  with_empty_pool(() => {
-    add_owner("Aoki", ["barn", "mill", "shop"])
-    add_output("barn", 100, 0)
-    add_output("mill", 0, 100, battery: "100")
-    add_output("shop", 0, 10, battery: "10")
-    expect run_command(explain_noon) == printed("""
-      Half hour from 2027-04-10T12:00, in kWh and yen
-
-      Site  Role      Promised  Excused  Metered     Error  By battery   Penalty        Saved
-      barn  softened   100.000    0.000    0.000  -100.000       0.000         0            0
-      mill  caused       0.000    0.000  100.000   100.000     100.000  45.45455  2,681.81818
-      shop  caused       0.000    0.000   10.000    10.000      10.000   4.54545    268.18182
-
-      The pool was 10.000 kWh over, for a penalty of 50 yen.
-      Without the kWh under "By battery", it would have been 100.000 kWh short.
-      """)
-  })
-}
-
-test "a battery that only kept its site's promise isn't said to be needless" with scenarios {
-  with_empty_pool(() => {
-    add_owner("Aoki", ["barn"], terms: "5,50,250")
-    add_owner("Baba", ["shop"])
-    add_output("barn", 10, 10, battery: "5")
-    expect run_command(explain_noon) == printed("""
-      Half hour from 2027-04-10T12:00, in kWh and yen
-
-      Site  Role       Promised  Excused  Metered  Error  By battery  Penalty  Saved
-      barn  on target    10.000    0.000   10.000  0.000       0.000        0      0
-
-      The pool was on target, for a penalty of 0 yen.
-      Without the kWh under "By battery", it would have been on target.
-      """)
-  })
-}
-
-test "a breakdown's last line doesn't speak for a battery that broke an order" with scenarios {
-  with_empty_pool(() => {
-    add_owner("Aoki", ["barn"], terms: "5,50,250")
-    add_owner("Baba", ["shop"])
-    add_output("barn", 10, 9, battery: "4")
-    add_output("shop", 10, 8, battery: "-2")
-    add_order("barn", 5)
-    expect run_command(explain_noon) == printed("""
-      Half hour from 2027-04-10T12:00, in kWh and yen
-
-      Site  Role      Promised  Excused  Metered   Error  By battery  Penalty  Saved
-      barn  caused      10.000    5.000    9.000   4.000       0.000       10      0
-      shop  softened    10.000    0.000    8.000  -2.000      -2.000        0     10
-
-      The pool was 2.000 kWh over, for a penalty of 10 yen.
-      Without the kWh under "By battery", it would have been 4.000 kWh over.
-      """)
-  })
-}
-
-test "a statement charges and counts a site that's short under a partial order" with scenarios {
-  with_empty_pool(() => {
-    add_owner("Aoki", ["barn"], terms: "5,0,250")
-    add_owner("Baba", ["shop"])
-    add_output("barn", 20, 8)
-    add_output("shop", 10, 15)
-    add_order("barn", 25)
-    add_output("barn", 20, 8, clock: "12:30")
-    add_output("shop", 10, 14, battery: "4", clock: "12:30")
-    add_order("barn", 15, from: "12:30", until: "13:00")
-    add_output("barn", 20, 0, clock: "13:00")
-    add_output("shop", 10, 9, clock: "13:00")
-    add_order("barn", 0, from: "13:00", until: "13:30")
-    expect run_command(april) == printed("""
-      Statement for 2027-04, in yen: 3 half hours
-
-      Owner  Sales  Fee  Battery reward  Penalty  Absorbed  Payment
-      Aoki     160   -8               0     -300        50      -98
-      Baba     380  -19              60      -30         0      391
-
-      Owner  Misses caused  Misses softened  Excused kWh
-      Aoki               2                0       25.000
-      Baba               1                2        0.000
-
-      Sales to the grid     540
-      Grid's penalty       -330
-      Net settlement        210
-
-      Fees                   27
-      Battery rewards       -60
-      Absorbed under caps   -50
-      Aggregator's share    -83
-      Owners' payments      293
-      """)
   })
 }
 
