@@ -1,8 +1,8 @@
 // Correcting a month that was paid: the amounts, and which folders are refused.
 import server/scenarios { CommandResult, run_command, write_file }
 import ./helpers {
-  add_readings, append, at, contents_of, copy_pool_to, empty_energy, printed, refusal, replace_in,
-  with_example, with_gaps,
+  add_readings, append, at, contents_of, copy_pool_to, empty_energy, example, printed, refusal,
+  replace_in, with_example, with_gaps, with_july,
 }
 
 // The month was paid on "may07". Since then, "pool" has had all but the barn's last reading.
@@ -114,6 +114,28 @@ test "a correction names the folder that's refused, and PAID if both are" with s
     }
 
     expect run_command("correct may07 pool 2027-04") == refusal("pool: {no_readings}")
+  })
+}
+
+test "a fault in PAID is told of before a FOLDER that isn't there" with scenarios {
+  with_july(() => {
+    append("sites.csv", "shop,Chiba")
+    copy_pool_to("paid")
+    expect run_command("correct paid nowhere 2027-07")
+      == refusal(`paid: sites.csv: line 4: "Chiba" has no contract`)
+  })
+}
+
+test "a correction exits with 2 if FOLDER lacks a file" with scenarios {
+  with_july(() => {
+    for (name, _) in example {
+      if name != "shutdowns.csv" { write_file("now/{name}", contents_of(name)) }
+    }
+
+    expect run_command("correct pool now 2027-07") == CommandResult {
+      exit_code: 2,
+      stderr: "solar-pool: now: \"now/shutdowns.csv\": no such file or folder\n",
+    }
   })
 }
 

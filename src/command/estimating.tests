@@ -1,8 +1,9 @@
 // Paying on estimates: when they're made, and how they're shown.
 import server/scenarios { CommandResult, run_command, write_file }
 import ./helpers {
-  add_readings, append, april, at, empty_energy, expected_breakdown, expected_statement,
-  explain_noon, not_a_time, not_energy, printed, refusal, with_example, with_gaps,
+  add_owner, add_readings, append, april, at, empty_energy, empty_files, expected_breakdown,
+  expected_statement, explain_noon, not_a_time, not_energy, printed, refusal, replace_in,
+  with_example, with_gaps, with_july,
 }
 
 test "a statement on estimates ends with a list of them" with scenarios {
@@ -35,6 +36,56 @@ test "a statement on estimates ends with a list of them" with scenarios {
       barn            Aoki   2027-04-10T11:30  2027-04-10T11:30           1  20.000
       barn            Aoki   2027-04-10T12:30  2027-04-10T12:30           1  20.000
       school          Baba   2027-04-10T11:30  2027-04-10T12:30           3  65.000
+      """)
+  })
+}
+
+test "a leap day is estimated, and a half hour with no promise ends a run" with scenarios {
+  with_example(() => {
+    empty_files()
+    replace_in("contracts.csv", "penalty_cap", "penalty_cap,estimate_percent")
+    add_owner("Aoki", ["barn"], terms: "5.00,0.00,,75.00")
+    add_owner("Baba", ["school"], terms: "5.00,0.00,,")
+    append("readings.csv", "barn,2028-02-29T00:00,,")
+    for start in [
+      "2028-02-28T23:30", "2028-02-29T00:00", "2028-02-29T00:30", "2028-02-29T01:00",
+      "2028-02-29T23:30", "2028-03-01T00:00",
+    ] {
+      append("prices.csv", "{start},10.00,30.00,5.00")
+      if start != "2028-02-29T00:30" { append("promises.csv", "barn,{start},4.000") }
+      append("promises.csv", "school,{start},2.000")
+      append("readings.csv", "school,{start},2.000,")
+    }
+
+    append("shutdowns.csv", "barn,2028-02-29T23:30,2028-03-01T00:30,1.000")
+    append("shutdowns.csv", "barn,2028-02-29T23:30,2028-03-01T00:00,0.000")
+    expect run_command("statement pool 2028-02 --estimate") == printed("""
+      Statement for 2028-02, in yen: 5 half hours
+
+      Owner  Sales  Fee  Battery reward  Penalty  Absorbed  Payment
+      Aoki      90   -4               0        0         0       86
+      Baba     100   -5               0        0         0       95
+
+      Owner  Misses caused  Misses softened  Excused kWh
+      Aoki               0                0        4.000
+      Baba               0                0        0.000
+
+      Sales to the grid    190
+      Grid's penalty         0
+      Net settlement       190
+
+      Fees                   9
+      Battery rewards        0
+      Absorbed under caps    0
+      Aggregator's share     9
+      Owners' payments     181
+
+      Estimated site  Owner  First             Last              Half hours    kWh
+      barn            Aoki   2028-02-28T23:30  2028-02-29T00:00           2  6.000
+      barn            Aoki   2028-02-29T01:00  2028-02-29T01:00           1  3.000
+      barn            Aoki   2028-02-29T23:30  2028-02-29T23:30           1  0.000
+
+      Half hours without barn: 1
       """)
   })
 }
@@ -101,5 +152,17 @@ test "with estimates, a blank reading is refused if its row is wrong" with scena
   with_gaps(() => {
     append("readings.csv", rows)
     expect run_command("{april} --estimate") == refusal("readings.csv: {reason}")
+  })
+}
+
+test "with estimates, a reading can't follow a blank one for its half hour" with scenarios {
+  with_july(() => {
+    write_file("pool/readings.csv", ",,,\nsite,start,kwh,battery_kwh\n")
+    for (site, figures) in [("barn", ","), ("school", "10,"), ("barn", "18,")] {
+      append("readings.csv", "{site},2027-07-04T12:00,{figures}")
+    }
+
+    expect run_command("statement pool 2027-07 --estimate")
+      == refusal(`readings.csv: line 5: "barn" already has a reading for 2027-07-04T12:00`)
   })
 }

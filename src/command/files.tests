@@ -2,10 +2,13 @@
 import server/scenarios { CommandResult, run_command, write_file }
 import ./helpers {
   append, april, contents_of, empty_energy, example, expected_statement, not_a_time, not_energy,
-  refusal, with_example,
+  printed, refusal, with_example, with_july,
 }
 
 fn prepend(name: Str, line: Str) { write_file("pool/{name}", "{line}\n{contents_of(name)}") }
+
+// Writes a file as a spreadsheet would. Its last line is ended only if an empty one follows.
+fn save(name: Str, lines: [Str]) { write_file("pool/{name}", "\u{feff}{lines.join("\r\n")}") }
 
 test "files that a spreadsheet saved are read" with scenarios {
   with_example(() => {
@@ -15,6 +18,42 @@ test "files that a spreadsheet saved are read" with scenarios {
 
     append("readings.csv", ",,,")
     expect run_command(april) == CommandResult { stdout: expected_statement }
+  })
+}
+
+test "columns come in any order, among others, and a time has several spellings" with scenarios {
+  with_example(() => {
+    save("contracts.csv", [
+      "penalty_cap,owner,note,battery_percent,fee_percent",
+      `,Aoki,"north, by the road",0,5`,
+      "1000,Chiba,,50,7.5",
+      "",
+    ])
+    save("sites.csv", ["owner,site", "Chiba,shop", ",", "Aoki,barn", ""])
+    save("prices.csv", ["surplus,shortage,energy,start", "5,30,10,2027-07-04 12:00", ""])
+    save("promises.csv", [
+      "kwh,start,site",
+      "20,2027-07-04T12:00:00,barn",
+      "5,2027-07-04T12:00:00+09:00,shop",
+      "",
+    ])
+    save("readings.csv", [
+      "start,site,battery_kwh,kwh",
+      `2027-07-04 12:00:00,"shop",12,17`,
+      ",,,",
+      "2027-07-04T12:00,barn,,10",
+    ])
+    save("shutdowns.csv", ["limit_kwh,until,from,site", ""])
+    expect run_command("explain pool 2027-07-04T12:00") == printed("""
+      Half hour from 2027-07-04T12:00, in kWh and yen
+
+      Site  Role      Promised  Excused  Metered    Error  By battery  Penalty  Saved
+      barn  softened    20.000    0.000   10.000  -10.000       0.000        0      0
+      shop  caused       5.000    0.000   17.000   12.000      12.000       10    290
+
+      The pool was 2.000 kWh over, for a penalty of 10 yen.
+      Without the kWh under "By battery", it would have been 10.000 kWh short.
+      """)
   })
 }
 
@@ -88,5 +127,13 @@ test "a missing column is refused at the first row, even one about another month
     write_file("pool/readings.csv", "site,start,kwh\naoki-barn,2027-05-01T12:00,{each("1", "")}\n")
     expect run_command(april)
       == refusal("readings.csv: line 2: battery_kwh: there's no column with this name")
+  })
+}
+
+test "a missing column is refused at an order for another month too" with scenarios {
+  with_july(() => {
+    write_file("pool/shutdowns.csv", "site,from,until\nbarn,2027-08-01T10:00,2027-08-01T14:00\n")
+    expect run_command("statement pool 2027-07")
+      == refusal("shutdowns.csv: line 2: limit_kwh: there's no column with this name")
   })
 }

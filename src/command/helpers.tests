@@ -88,6 +88,19 @@ pub fn with_empty_pool(scene: fn()) {
   })
 }
 
+// Two owners, and one half hour on 4 July in which the barn is short.
+pub fn with_july(scene: fn()) {
+  with_example(() => {
+    empty_files()
+    add_owner("Aoki", ["barn"], terms: "5.00,0.00,")
+    add_owner("Baba", ["school"], terms: "5.00,0.00,")
+    append("prices.csv", "2027-07-04T12:00,10.00,30.00,5.00")
+    append("promises.csv", "barn,2027-07-04T12:00,20.000\nschool,2027-07-04T12:00,10.000")
+    append("readings.csv", "barn,2027-07-04T12:00,18.000,\nschool,2027-07-04T12:00,10.000,")
+    scene()
+  })
+}
+
 // Four sites and four half hours. The barn lacks two readings, and the school three.
 pub fn with_gaps(scene: fn()) {
   with_empty_pool(() => {
