@@ -1,4 +1,7 @@
 // Reads a pool from a folder of CSV files.
+
+part folder_sheet
+
 import csv { Csv }
 import io
 import ./contract { Cap, Contract, Percent }
@@ -78,64 +81,18 @@ fn Needed.leaves_out(self, rows: csv.LineReader) -> Bool {
   }
 }
 
+// Returns none for a malformed row that isn't needed.
+fn Needed.decode<Row: Csv + Owned>(self, rows: csv.LineReader) -> Row? {
+  rows.decode<Row>() catch e {
+    if @leaves_out(rows) { return none } else { fail e }
+  }
+}
+
 fn time_in(rows: csv.LineReader, column: Str) -> Period? { Period.parse(try rows.get(column)) }
 
 // Calls `add` with each well-formed row, and refuses any other that's needed.
 fn each_row<Row: Csv + Owned>(folder: Path, name: Str, needed: Needed, add: fn(Row) fails Problem) {
-  each_raw_row<Row>(folder, name, needed, _ => {}, rows => add(rows.decode<Row>()))
-}
-
-// The same, for an `add` that decodes the row itself, once `check_header` has seen the columns'
-// names. The readings can run to gigabytes, so it reads a line at a time, and only reads a time
-// twice if its row is malformed.
-fn each_raw_row<Row: Csv + Owned>(
-  folder: Path,
-  name: Str,
-  needed: Needed,
-  check_header: fn([Text]) fails BadFile,
-  add: fn(csv.LineReader) fails csv.RecordError | Problem,
-) {
-  var rows = csv.named_line_reader(',')
-  io.reader("{folder}/{name}").each_line(line => {
-    had_header = not rows.names.is_empty()
-
-    // The reader would take a blank row for the header, but it counts an empty line and skips it.
-    is_skipped = not had_header and not rows.is_mid_row() and is_blank_row(line)
-    match rows.add_line(if is_skipped { line[..0] } else { line }) {
-      :need_input => if not had_header and not rows.names.is_empty() { check_header(rows.names) }
-      :invalid(kind) => fail invalid_line(name, rows.error_line(), "{kind.message()}")
-      :row => {
-        if rows.row.all(cell => cell.is_empty()) { return }  // A spreadsheet's blank row.
-        add(rows) catch e {
-          match e {
-            csv.RecordError(cell) => {
-              // A missing column is the file's fault, so it's refused at any row.
-              if rows.names.has(cell.column) and needed.leaves_out(rows) { return }
-              fail invalid_line(name, cell.line, "{cell.column}: {cell.message}")
-            }
-            Problem(problem) => fail invalid_line(name, rows.line, "{problem}")
-          }
-        }
-      }
-    }
-  })
-
-  if rows.end() is :invalid(kind) {
-    fail invalid_line(name, rows.error_line(), "{kind.message()}")
-  }
-
-  // Otherwise a lone shutdown with no header would be taken for the header, and ignored.
-  for column in csv.column_names<Row>() {
-    if not rows.names.has(column) { fail BadFile { name, reason: "there's no column {column}" } }
-  }
-}
-
-fn is_blank_row(line: [u8]) -> Bool {
-  line.split(',').all(cell => cell.is_empty() or cell == `""`.bytes)
-}
-
-fn invalid_line(name: Str, line: Int, reason: Str) -> BadFile {
-  BadFile { name, reason: "line {line}: {reason}" }
+  Sheet.open(folder, name).each_row<Row>(rows => add(needed.decode<Row>(rows) else return))
 }
 
 // That column is optional, so a slip in its name would otherwise give every owner 100.
@@ -162,30 +119,25 @@ fn is_blank_reading(rows: csv.LineReader) -> Bool {
 // but it needs a promise like any reading, and has to be its site's only row for that half hour.
 fn read_readings(edit loaded: Pool, folder: Path, asked: Span, estimate: Bool) {
   var blanks = Map<Text, Set<Period>>()
-  each_raw_row<ReadingRow>(
-    folder,
-    "readings.csv",
-    :starting_in(asked),
-    _ => {},
-    rows => {
-      if estimate and is_blank_reading(rows) {
-        BlankReadingRow { site, start } = rows.decode<BlankReadingRow>()
-        if asked.leaves_out(start) { return }
-        loaded.check_unread(site, start)
-        if not blanks.get_or_insert(site, Set()).add(start) {
-          fail Problem.repeated_reading(site, start)
-        }
-      } else {
-        ReadingRow { site, start, kwh, battery_kwh } = rows.decode<ReadingRow>()
-        if asked.leaves_out(start) { return }
-        if blanks.get(site) is some(starts) and starts.has(start) {
-          fail Problem.repeated_reading(site, start)
-        }
-
-        loaded.add_reading(site, start, Reading { metered: kwh, battery: battery_kwh else 0 })
+  needed = Needed.starting_in(asked)
+  Sheet.open(folder, "readings.csv").each_row<ReadingRow>(rows => {
+    if estimate and is_blank_reading(rows) {
+      BlankReadingRow { site, start } = needed.decode<BlankReadingRow>(rows) else return
+      if asked.leaves_out(start) { return }
+      loaded.check_unread(site, start)
+      if not blanks.get_or_insert(site, Set()).add(start) {
+        fail Problem.repeated_reading(site, start)
       }
-    },
-  )
+    } else {
+      ReadingRow { site, start, kwh, battery_kwh } = needed.decode<ReadingRow>(rows) else return
+      if asked.leaves_out(start) { return }
+      if blanks.get(site) is some(starts) and starts.has(start) {
+        fail Problem.repeated_reading(site, start)
+      }
+
+      loaded.add_reading(site, start, Reading { metered: kwh, battery: battery_kwh else 0 })
+    }
+  })
 }
 
 // Whether two paths lead to one folder, by any names or links.
@@ -196,9 +148,9 @@ pub fn is_same(first: Path, second: Path) -> Bool { io.is_same_file(first, secon
 pub fn read_pool(folder: Path, first: Period, last: Period, estimate: Bool = false) -> Pool {
   asked = Span { first, last }
   var loaded = Pool.new()
-  each_raw_row<ContractRow>(folder, "contracts.csv", :all, check_estimate_column, rows => {
-    loaded.add_contract(decode_contract(rows))
-  })
+  contracts = Sheet.open(folder, "contracts.csv")
+  check_estimate_column(contracts.columns())
+  contracts.each_row<ContractRow>(rows => loaded.add_contract(decode_contract(rows)))
 
   each_row<SiteRow>(folder, "sites.csv", :all, row => loaded.add_site(row.site, row.owner))
 
