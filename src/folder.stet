@@ -34,6 +34,25 @@ data ReadingRow is Csv { site: Text, start: Period, kwh: Kwh, battery_kwh: Kwh? 
 data BlankReadingRow is Csv { site: Text, start: Period }
 data ShutdownRow is Csv { site: Text, from: Period, until: Period, limit_kwh: Limit }
 
+// A row that's about the one half hour in its column "start".
+trait Timed { half_hour(self) -> Period }
+
+PricesRow is Timed {
+  fn half_hour(self) -> Period { @start }
+}
+
+PromiseRow is Timed {
+  fn half_hour(self) -> Period { @start }
+}
+
+ReadingRow is Timed {
+  fn half_hour(self) -> Period { @start }
+}
+
+BlankReadingRow is Timed {
+  fn half_hour(self) -> Period { @start }
+}
+
 pub data BadFile { name: Text, reason: Text }
 
 pub BadFile is Shown {
@@ -69,31 +88,28 @@ fn Span.leaves_out_order(self, from: Period?, until: Period?) -> Bool {
   start < end and (end <= @first or @last < start)
 }
 
-// Which of a file's rows are needed.
-type Needed = all | starting_in(Span) | orders_during(Span)
-
-// Looks only at the current row's times, since its other cells may not be filled in yet.
-fn Needed.leaves_out(self, rows: csv.LineReader) -> Bool {
-  match self {
-    :all => false
-    :starting_in(span) => span.leaves_out(time_in(rows, "start"))
-    :orders_during(span) => span.leaves_out_order(time_in(rows, "from"), time_in(rows, "until"))
+// Returns the current row, or none if it's left out. Only its time decides that, since its other
+// cells may not be filled in yet. Decoding comes first so that a good row's time is read just once.
+fn Span.needed_row<Row: Csv + Owned + Timed>(self, rows: csv.LineReader) -> Row? {
+  row = rows.decode<Row>() catch e {
+    if @leaves_out(time_in(rows, "start")) { return none }
+    fail e
   }
+
+  if @leaves_out(row.half_hour()) { none } else { row }
 }
 
-// Returns none for a malformed row that isn't needed.
-fn Needed.decode<Row: Csv + Owned>(self, rows: csv.LineReader) -> Row? {
-  rows.decode<Row>() catch e {
-    if @leaves_out(rows) { return none } else { fail e }
+// The same, for an order.
+fn Span.needed_order(self, rows: csv.LineReader) -> ShutdownRow? {
+  row = rows.decode<ShutdownRow>() catch e {
+    if @leaves_out_order(time_in(rows, "from"), time_in(rows, "until")) { return none }
+    fail e
   }
+
+  if @leaves_out_order(row.from, row.until) { none } else { row }
 }
 
 fn time_in(rows: csv.LineReader, column: Str) -> Period? { Period.parse(try rows.get(column)) }
-
-// Calls `add` with each well-formed row, and refuses any other that's needed.
-fn each_row<Row: Csv + Owned>(folder: Path, name: Str, needed: Needed, add: fn(Row) fails Problem) {
-  Sheet.open(folder, name).each_row<Row>(rows => add(needed.decode<Row>(rows) else return))
-}
 
 // That column is optional, so a slip in its name would otherwise give every owner 100.
 fn check_estimate_column(names: [Text]) {
@@ -115,26 +131,34 @@ fn is_blank_reading(rows: csv.LineReader) -> Bool {
   rows.get("kwh") == "" and rows.get("battery_kwh") == ""
 }
 
-// With `estimate`, a row with neither figure is a missing reading. The pool gets nothing for it,
-// but it needs a promise like any reading, and has to be its site's only row for that half hour.
+// The half hours for which each site has had a row with neither figure. With `estimate`, that's a
+// missing reading, so the pool gets nothing for it and can't tell if it's repeated.
+type BlankReadings { starts: Map<Text, Set<Period>> = Map() }
+
+// A blank reading needs a promise like any other, and has to be its site's only row for that half
+// hour.
+fn BlankReadings.add(edit self, loaded: Pool, site: Str, start: Period) {
+  loaded.check_unread(site, start)
+  if not @starts.get_or_insert(site, Set()).add(start) {
+    fail Problem.repeated_reading(site, start)
+  }
+}
+
+fn BlankReadings.check_absent(self, site: Str, start: Period) {
+  if @starts.get(site) is some(own) and own.has(start) {
+    fail Problem.repeated_reading(site, start)
+  }
+}
+
 fn read_readings(edit loaded: Pool, folder: Path, asked: Span, estimate: Bool) {
-  var blanks = Map<Text, Set<Period>>()
-  needed = Needed.starting_in(asked)
+  var blanks = BlankReadings {}
   Sheet.open(folder, "readings.csv").each_row<ReadingRow>(rows => {
     if estimate and is_blank_reading(rows) {
-      BlankReadingRow { site, start } = needed.decode<BlankReadingRow>(rows) else return
-      if asked.leaves_out(start) { return }
-      loaded.check_unread(site, start)
-      if not blanks.get_or_insert(site, Set()).add(start) {
-        fail Problem.repeated_reading(site, start)
-      }
+      row = asked.needed_row<BlankReadingRow>(rows) else return
+      blanks.add(loaded, row.site, row.start)
     } else {
-      ReadingRow { site, start, kwh, battery_kwh } = needed.decode<ReadingRow>(rows) else return
-      if asked.leaves_out(start) { return }
-      if blanks.get(site) is some(starts) and starts.has(start) {
-        fail Problem.repeated_reading(site, start)
-      }
-
+      ReadingRow { site, start, kwh, battery_kwh } = asked.needed_row<ReadingRow>(rows) else return
+      blanks.check_absent(site, start)
       loaded.add_reading(site, start, Reading { metered: kwh, battery: battery_kwh else 0 })
     }
   })
@@ -152,24 +176,26 @@ pub fn read_pool(folder: Path, first: Period, last: Period, estimate: Bool = fal
   check_estimate_column(contracts.columns())
   contracts.each_row<ContractRow>(rows => loaded.add_contract(decode_contract(rows)))
 
-  each_row<SiteRow>(folder, "sites.csv", :all, row => loaded.add_site(row.site, row.owner))
-
-  each_row<PricesRow>(folder, "prices.csv", :starting_in(asked), row => {
-    PricesRow { start, energy, shortage, surplus } = row
-    if not asked.leaves_out(start) {
-      loaded.add_prices(start, Prices { energy, shortage, surplus })
-    }
+  Sheet.open(folder, "sites.csv").each_row<SiteRow>(rows => {
+    SiteRow { site, owner } = rows.decode<SiteRow>()
+    loaded.add_site(site, owner)
   })
 
-  each_row<PromiseRow>(folder, "promises.csv", :starting_in(asked), row => {
-    if not asked.leaves_out(row.start) { loaded.add_promise(row.site, row.start, row.kwh) }
+  Sheet.open(folder, "prices.csv").each_row<PricesRow>(rows => {
+    PricesRow { start, energy, shortage, surplus } = asked.needed_row<PricesRow>(rows) else return
+    loaded.add_prices(start, Prices { energy, shortage, surplus })
+  })
+
+  Sheet.open(folder, "promises.csv").each_row<PromiseRow>(rows => {
+    PromiseRow { site, start, kwh } = asked.needed_row<PromiseRow>(rows) else return
+    loaded.add_promise(site, start, kwh)
   })
 
   read_readings(edit loaded, folder, asked, estimate)
 
-  each_row<ShutdownRow>(folder, "shutdowns.csv", :orders_during(asked), row => {
-    shutdown = Shutdown { from: row.from, until: row.until, limit: row.limit_kwh }
-    if not asked.leaves_out_order(row.from, row.until) { loaded.add_shutdown(row.site, shutdown) }
+  Sheet.open(folder, "shutdowns.csv").each_row<ShutdownRow>(rows => {
+    ShutdownRow { site, from, until, limit_kwh } = asked.needed_order(rows) else return
+    loaded.add_shutdown(site, Shutdown { from, until, limit: limit_kwh })
   })
 
   loaded

@@ -57,7 +57,7 @@ fn Sheet.each_filled_row(take self, visit: fn(csv.LineReader) fails BadFile) {
   check_csv(@name, @rows.end(), @rows)
 }
 
-fn check_csv(name: Str, outcome: csv.LineResult, rows: csv.LineReader) {
+inline fn check_csv(name: Str, outcome: csv.LineResult, rows: csv.LineReader) {
   if outcome is :invalid(kind) {
     fail invalid_line(name, rows.error_line(), "{kind.message()}")
   }
@@ -65,7 +65,8 @@ fn check_csv(name: Str, outcome: csv.LineResult, rows: csv.LineReader) {
 
 // A spreadsheet saves a blank row as a line of empty cells. The last line of a longer row is never
 // like that, since it has to close a quote.
-fn is_blank_row(line: [u8]) -> Bool {
+inline fn is_blank_row(line: [u8]) -> Bool {
+  if line.first() is some(byte) and byte is not ',' | '"' { return false }  // Most rows stop here.
   line.split(',').all(cell => cell.is_empty() or cell == `""`.bytes)
 }
 
