@@ -1,19 +1,17 @@
-// Adds up a month's half hours for each owner, exactly, and closes the month in whole yen.
+// Adds up a month's half hours for each owner, exactly, and closes their accounts in whole yen.
 import ./contract { Contract, Earnings }
-import ./estimates { EstimatedRun }
 import ./half_hour { HalfHour, Share }
-import ./period { Period }
 import ./shares { is_within_a_yen, round_together }
-import ./units { ExactYen, Kwh, Yen, is_rounded_down, round_down }
+import ./units { ExactYen, Kwh, is_rounded_down }
 
-type Total = ExactYen where it >= 0
+type NonNegativeYen = ExactYen where it >= 0
 
 // The totals for all of one owner's sites.
 pub data Account {
   contract: Contract,
   sales: ExactYen = 0,
-  penalty: Total = 0,
-  saved: Total = 0,
+  penalty: NonNegativeYen = 0,
+  saved: NonNegativeYen = 0,
   excused: Kwh = 0,
   misses_caused: Int = 0,  // Each site counts once for each half hour.
   misses_softened: Int = 0,
@@ -35,28 +33,6 @@ pub data OwnerStatement {
   excused: Kwh,
   misses_caused: Int,
   misses_softened: Int,
-}
-
-pub data AggregatorStatement { fees: Yen, battery_rewards: Yen, absorbed: Yen, share: Yen }
-
-// `promised` has the month's half hours in which the site had a promise, in order.
-pub data SiteStatement { site: Text, owner: Text, promised: List<Period> }
-
-pub data Statement {
-  half_hours: Int,
-  sales: Yen,
-  penalty: Yen,
-  net_settlement: Yen,
-  owners: List<OwnerStatement>,
-  aggregator: AggregatorStatement,
-  estimates: List<EstimatedRun> = [],  // In order of site, and then of time.
-  sites: List<SiteStatement> = [],     // In order of name, with those that took no part.
-  contracts: List<Contract> = [],      // Those that it was settled under, in order of owner.
-}
-
-// How many of the half hours that were settled had no promise from one of this statement's sites.
-pub fn Statement.half_hours_without(self, line: SiteStatement) -> Int {
-  @half_hours - line.promised.size
 }
 
 pub fn Ledger.new(contracts: [Contract]) -> Ledger {
@@ -129,22 +105,6 @@ pub fn Ledger.record(edit self, half_hour: HalfHour, owners: [Size]) {
   @penalty += half_hour.penalty
 }
 
-pub spec fn Statement.is_balanced(self) -> Bool {
-  @owners.sum(owner => owner.earnings.payment) + @aggregator.share == @net_settlement
-}
-
-// Whether each total is the sum of the owners' lines. So between them, the owners are charged the
-// grid's penalty and no more, and the aggregator's share isn't just whatever makes it balance.
-pub spec fn Statement.is_itemized(self) -> Bool {
-  AggregatorStatement { fees, battery_rewards, absorbed, share } = @aggregator
-  @sales == @owners.sum(owner => owner.earnings.sales)
-    and @penalty == @owners.sum(owner => owner.earnings.penalty)
-    and fees == @owners.sum(owner => owner.earnings.fee)
-    and battery_rewards == @owners.sum(owner => owner.earnings.battery_reward)
-    and absorbed == @owners.sum(owner => owner.earnings.absorbed)
-    and share == fees - battery_rewards - absorbed
-}
-
 // Whether this is the statement for an owner who has `contract`, and whose sites had `shares`.
 pub spec fn OwnerStatement.is_for(self, contract: Contract, shares: [Share]) -> Bool {
   @owner == contract.owner
@@ -156,22 +116,28 @@ pub spec fn OwnerStatement.is_for(self, contract: Contract, shares: [Share]) -> 
     and @misses_softened == shares.count(share => share.role is :softened)
 }
 
-// Lists the owners in the order of their accounts.
-pub fn Ledger.statement(self) -> Statement {
-  claim result.is_balanced() and result.is_itemized() and result.half_hours == @half_hours
-  claim is_rounded_down(result.sales.units, @sales.units)
-    and is_rounded_down(result.penalty.units, @penalty.units)
-    and result.net_settlement == result.sales - result.penalty
+// Closes each account in whole yen, and lists them in the same order.
+pub fn Ledger.owner_statements(self) -> List<OwnerStatement> {
+  // Between them, the owners have the grid's sales and penalty, each rounded down.
+  claim is_rounded_down(result.sum(owner => owner.earnings.sales).units, @sales.units)
+    and is_rounded_down(result.sum(owner => owner.earnings.penalty).units, @penalty.units)
+
+  // Whatever of that they aren't paid is a fee, less a reward or a penalty that was absorbed.
+  claim result.sum(owner => owner.earnings.payment)
+      + result.sum(owner => owner.earnings.fee)
+      - result.sum(owner => owner.earnings.battery_reward)
+      - result.sum(owner => owner.earnings.absorbed)
+    == result.sum(owner => owner.earnings.sales) - result.sum(owner => owner.earnings.penalty)
 
   // Neither rounding nor anyone else's cap moves an owner's sales or penalty by as much as a yen.
-  claim result.owners.size == @accounts.size
-  claim every i, owner in result.owners {
+  claim result.size == @accounts.size
+  claim every i, owner in result {
     is_within_a_yen(owner.earnings.sales.units, @accounts[i].sales.units)
       and is_within_a_yen(owner.earnings.penalty.units, @accounts[i].penalty.units)
       and @accounts[i].contract.is_honored(owner.earnings, @accounts[i].saved.units)
   }
 
-  claim every i, owner in result.owners {
+  claim every i, owner in result {
     owner.owner == @accounts[i].contract.owner
       and owner.excused == @accounts[i].excused
       and owner.misses_caused == @accounts[i].misses_caused
@@ -198,22 +164,5 @@ pub fn Ledger.statement(self) -> Statement {
     })
   }
 
-  sales = round_down(@sales)
-  penalty = round_down(@penalty)
-  aggregator = aggregator_statement(owners)
-  Statement {
-    half_hours: @half_hours,
-    sales,
-    penalty,
-    net_settlement: sales - penalty,
-    owners,
-    aggregator,
-  }
-}
-
-fn aggregator_statement(owners: [OwnerStatement]) -> AggregatorStatement {
-  fees = owners.sum(owner => owner.earnings.fee)
-  battery_rewards = owners.sum(owner => owner.earnings.battery_reward)
-  absorbed = owners.sum(owner => owner.earnings.absorbed)
-  AggregatorStatement { fees, battery_rewards, absorbed, share: fees - battery_rewards - absorbed }
+  owners
 }

@@ -14,13 +14,14 @@ import ./estimates { EstimatedRun, add_estimate, are_in_order, is_listed }
 import ./half_hour { HalfHour, Limit, Output, Prices, Share, TooLarge, is_too_large, settle }
 import ./ledger { Account, Ledger, shares_of }
 import ./period { Period, periods_in }
+import ./statements { whole_statement }
 import ./units { Kwh, is_rounded_down }
 
 // Callers get statements, but not the ledger, which trusts what it's told about who owns what.
-pub type Statement = ledger.Statement
+pub type Statement = statements.Statement
 pub type OwnerStatement = ledger.OwnerStatement
-pub type SiteStatement = ledger.SiteStatement
-pub type AggregatorStatement = ledger.AggregatorStatement
+pub type SiteStatement = statements.SiteStatement
+pub type AggregatorStatement = statements.AggregatorStatement
 
 // What a site sent to the grid, and how much of that came from its battery.
 pub data Reading { metered: Kwh, battery: Kwh = 0 }
@@ -502,12 +503,7 @@ pub fn Pool.statement(self, month: time.YearMonth, estimate: Bool = false) -> St
   }
 
   estimates = if estimate { @estimates_in(periods_in(month)) } else { [] }
-  Statement {
-    ..ledger.statement(),
-    estimates,
-    sites: @site_statements(periods_in(month)),
-    contracts,
-  }
+  whole_statement(ledger, estimates, @site_statements(periods_in(month)))
 }
 
 // The sites that took part in a half hour, in order of name. `outputs` and the half hour's shares
