@@ -223,12 +223,13 @@ fn Site.limit_in(self, period: Period) -> Limit? {
   in_force.min_by(order => order.limit)?.limit
 }
 
-fn Pool.estimate_percent(self, site: Site) -> Percent {
-  @contracts.get(site.owner)?.estimate_percent else panic("a site's owner has a contract")
-}
-
 // A site, with the index of its owner's account, and its owner's percentage for estimates.
 type Member { name: Text, site: read Site, account: Size, estimate_percent: Percent }
+
+// Stands in for a missing reading, both in the half hour and in the list of estimates.
+fn Member.estimate(self, period: Period, promised: Kwh) -> Output {
+  Output.estimate(promised, @site.limit_in(period), @estimate_percent)
+}
 
 // Returns none if the site took no part in the period. A gap in just one of its records is refused,
 // unless it's to be estimated, since taking it for 0 would charge the owner for someone else's lost
@@ -237,8 +238,7 @@ fn Member.output_in(self, period: Period, estimate: Bool) -> Output? {
   match (@site.promises.get(period), @site.readings.get(period)) {
     (none, none) => none
     (none, some(_)) => fail Problem.missing_promise(@name, period)
-    (some(promised), none) if estimate =>
-      Output.estimate(promised, @site.limit_in(period), @estimate_percent)
+    (some(promised), none) if estimate => @estimate(period, promised)
     (some(_), none) => fail Problem.missing_reading(@name, period)
     (some(promised), some(reading)) => Output {
       promised,
@@ -275,7 +275,8 @@ fn Pool.members(self) -> List<Member> {
   for name in @sites.keys().sorted() {
     site = @sites.get(name) else panic("that's one of its keys")
     account = accounts.get(site.owner) else panic("a site's owner has a contract")
-    members.push(Member { name, site, account, estimate_percent: @estimate_percent(site) })
+    terms = @contracts.get(site.owner) else panic("a site's owner has a contract")
+    members.push(Member { name, site, account, estimate_percent: terms.estimate_percent })
   }
 
   members
@@ -369,7 +370,8 @@ fn Pool.has_reading_in(self, periods: [Period]) -> Bool {
   @sites.any((_, site) => periods.any(period => site.readings.has(period)))
 }
 
-fn Pool.estimates_in(self, periods: [Period]) -> List<EstimatedRun> {
+fn Pool.estimates_in(self, members: [Member], periods: [Period]) -> List<EstimatedRun> {
+  proved require @has_members(members)
   proved require every i, period in periods { period.number == periods[0].number + i }
   claim are_in_order(result)
   claim every name: Text, period: Period {
@@ -377,7 +379,7 @@ fn Pool.estimates_in(self, periods: [Period]) -> List<EstimatedRun> {
   }
 
   var runs = List<EstimatedRun>()
-  for place, name in @sites.keys().sorted() {
+  for place, member in members {
     invariant every run in runs { place > 0 and run.site <= @site_names()[place - 1] }
     invariant every other: Text, period: Period {
       is_listed(runs, other, period)
@@ -387,8 +389,7 @@ fn Pool.estimates_in(self, periods: [Period]) -> List<EstimatedRun> {
     }
 
     spec earlier_sites = runs
-    site = @sites.get(name) else panic("that's one of its keys")
-    percent = @estimate_percent(site)
+    Member { name, site, .. } = member
     for done, period in periods {
       invariant every run in runs {
         run.site < name or (run.site == name and run.last.number < periods[0].number + done)
@@ -402,8 +403,7 @@ fn Pool.estimates_in(self, periods: [Period]) -> List<EstimatedRun> {
 
       if site.readings.has(period) { continue }
       promised = site.promises.get(period) else continue
-      kwh = Output.estimate(promised, site.limit_in(period), percent).metered
-      add_estimate(edit runs, name, site.owner, period, kwh)
+      add_estimate(edit runs, name, site.owner, period, member.estimate(period, promised).metered)
     }
   }
 
@@ -502,7 +502,7 @@ pub fn Pool.statement(self, month: time.YearMonth, estimate: Bool = false) -> St
     @record(edit ledger, members, period, estimate)
   }
 
-  estimates = if estimate { @estimates_in(periods_in(month)) } else { [] }
+  estimates = if estimate { @estimates_in(members, periods_in(month)) } else { [] }
   whole_statement(ledger, estimates, @site_statements(periods_in(month)))
 }
 
