@@ -57,14 +57,31 @@ fn owner_correction(owner: Str, paid: Earnings, now: Earnings) -> OwnerCorrectio
 }
 
 fn earnings_by_owner(statement: Statement) -> Map<Text, Earnings> {
+  claim every owner: Text {
+    result.has(owner) == statement.owners.any(line => line.owner == owner)
+  }
+
   Map.of(statement.owners, line => (line.owner, line.earnings))
 }
 
-fn payments(statement: Statement) -> Yen { statement.owners.sum(line => line.earnings.payment) }
+// The names that either map has, in order.
+fn names_in_either(before: Map<Text, Earnings>, after: Map<Text, Earnings>) -> List<Text> {
+  claim every owner: Text { result.has(owner) == (before.has(owner) or after.has(owner)) }
+  claim every j, name in result {
+    every i in 0..j { result[i] < name }
+  }
 
-internal spec fn has_each_site_once(statement: Statement) -> Bool {
-  statement.sites.all_distinct(line => line.site)
+  Set.of(before.keys() + after.keys()).keys().sorted()
 }
+
+fn owner_corrections(paid: Statement, now: Statement) -> List<OwnerCorrection> {
+  (before, after) = (earnings_by_owner(paid), earnings_by_owner(now))
+  names_in_either(before, after).map(owner => {
+    owner_correction(owner, before.get(owner) else no_earnings, after.get(owner) else no_earnings)
+  })
+}
+
+fn payments(statement: Statement) -> Yen { statement.owners.sum(line => line.earnings.payment) }
 
 internal spec fn count_lost(paid: SiteStatement, now: Statement) -> Int {
   paid.promised.count(
@@ -80,13 +97,13 @@ fn half_hours_lost(paid: SiteStatement, now: read SiteStatement?) -> Int {
 }
 
 fn losses(paid: Statement, now: Statement) -> List<Loss> {
-  claim if has_each_site_once(now) {
+  claim if now.sites.all_distinct(line => line.site) {
     every line in paid.sites {
       if count_lost(line, now) > 0 { result.any(loss => loss.site == line.site) }
     }
   }
 
-  claim if has_each_site_once(now) {
+  claim if now.sites.all_distinct(line => line.site) {
     every loss in result {
       loss.half_hours > 0 and any line in paid.sites {
         loss.site == line.site and loss.half_hours == count_lost(line, now)
@@ -101,7 +118,7 @@ fn losses(paid: Statement, now: Statement) -> List<Loss> {
 }
 
 fn owner_changes(paid: Statement, now: Statement) -> List<OwnerChange> {
-  claim if has_each_site_once(now) {
+  claim if now.sites.all_distinct(line => line.site) {
     every before in paid.sites {
       every after in now.sites {
         if before.site == after.site and before.owner != after.owner {
@@ -157,12 +174,6 @@ fn terms_changes(paid: Statement, now: Statement) -> List<TermsChange> {
   })
 }
 
-spec fn has_each_owner_once(statement: Statement) -> Bool {
-  every j, line in statement.owners {
-    every i in 0..j { statement.owners[i].owner != line.owner }
-  }
-}
-
 spec fn earnings_in(statement: Statement, owner: Str) -> Earnings {
   statement.owners.first_where(line => line.owner == owner)?.earnings else no_earnings
 }
@@ -194,7 +205,8 @@ pub fn correct(paid: Statement, now: Statement) -> Correction {
   }
 
   // It takes each party from the paid statement to today's. So a chain of corrections does too.
-  claim if has_each_owner_once(paid) and has_each_owner_once(now) {
+  claim if paid.owners.all_distinct(line => line.owner)
+      and now.owners.all_distinct(line => line.owner) {
     every line in result.owners {
       line.makes_up(earnings_in(paid, line.owner), earnings_in(now, line.owner))
     }
@@ -217,29 +229,8 @@ pub fn correct(paid: Statement, now: Statement) -> Correction {
   claim owner_changes(paid, now) returns _ and result.owner_changes == owner_changes(paid, now)
   claim terms_changes(paid, now) returns _ and result.terms_changes == terms_changes(paid, now)
 
-  (before, after) = (earnings_by_owner(paid), earnings_by_owner(now))
-  names = Set.of(before.keys() + after.keys()).keys().sorted()
-  owners = names.map(owner => {
-    owner_correction(owner, before.get(owner) else no_earnings, after.get(owner) else no_earnings)
-  })
-
-  prove every owner: Text { names.has(owner) == (before.has(owner) or after.has(owner)) }
-  prove every owner: Text {
-    before.has(owner) == paid.owners.any(line => line.owner == owner)
-  }
-
-  prove every owner: Text {
-    after.has(owner) == now.owners.any(line => line.owner == owner)
-  }
-
-  prove every j, name in names {
-    every i in 0..j { names[i] < name }
-  }
-
-  prove every i, name in names { owners[i].owner == name }
-  prove every owner: Text { owners.any(line => line.owner == owner) == names.has(owner) }
   Correction {
-    owners,
+    owners: owner_corrections(paid, now),
     net_settlement: Total { paid: paid.net_settlement, now: now.net_settlement },
     aggregator_share: Total { paid: paid.aggregator.share, now: now.aggregator.share },
     owners_payments: Total { paid: payments(paid), now: payments(now) },
@@ -250,7 +241,8 @@ pub fn correct(paid: Statement, now: Statement) -> Correction {
   }
 }
 
-// A pool's statements meet the condition above.
+// `correct` only claims to take each owner from one statement to the other if neither lists an
+// owner twice. A pool's statements never do.
 pub proof fn a_statement_has_each_owner_once(
   records: pool.Pool,
   month: time.YearMonth,
@@ -258,5 +250,5 @@ pub proof fn a_statement_has_each_owner_once(
   statement: Statement,
 ) {
   require records.statement(month, estimate) returns found and found == statement
-  claim has_each_owner_once(statement)
+  claim statement.owners.all_distinct(line => line.owner)
 }

@@ -43,7 +43,7 @@ proof fn same_shares(
 
 proof fn each_site_has_one_line(pool: Pool, statement: Statement, periods: [Period], name: Text) {
   require pool.has_sites(statement.sites, periods)
-  claim has_each_site_once(statement)
+  claim statement.sites.all_distinct(line => line.site)
   claim pool.sites.has(name) == statement.sites.any(line => line.site == name)
   claim every period in periods {
     pool.has_promise(name, period)
