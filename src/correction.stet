@@ -2,10 +2,15 @@
 
 pub module
 
+part correction_guarantees
+
 import time
 import ./contract { Earnings, Term }
 import ./estimates { EstimatedRun }
-import ./pool { SiteStatement, Statement }
+import ./period { Period, periods_in }
+import ./pool {
+  Pool, SiteStatement, Statement, each_contract_is_listed_once, each_site_has_one_line,
+}
 import ./units { Yen }
 
 // `change` is today's earnings less the paid ones, so its `payment` is what the owner is still
@@ -83,7 +88,7 @@ fn owner_corrections(paid: Statement, now: Statement) -> List<OwnerCorrection> {
 
 fn payments(statement: Statement) -> Yen { statement.owners.sum(line => line.earnings.payment) }
 
-internal spec fn count_lost(paid: SiteStatement, now: Statement) -> Int {
+spec fn count_lost(paid: SiteStatement, now: Statement) -> Int {
   paid.promised.count(
     period => not now.sites.any(line => line.site == paid.site and line.promised.has(period))
   )
@@ -239,16 +244,4 @@ pub fn correct(paid: Statement, now: Statement) -> Correction {
     owner_changes: owner_changes(paid, now),
     terms_changes: terms_changes(paid, now),
   }
-}
-
-// `correct` only claims to take each owner from one statement to the other if neither lists an
-// owner twice. A pool's statements never do.
-pub proof fn a_statement_has_each_owner_once(
-  records: pool.Pool,
-  month: time.YearMonth,
-  estimate: Bool,
-  statement: Statement,
-) {
-  require records.statement(month, estimate) returns found and found == statement
-  claim statement.owners.all_distinct(line => line.owner)
 }

@@ -9,7 +9,6 @@ part pool_spec, pool_lemmas
 
 import time
 import ./contract { Contract, Percent }
-import ./correction { Correction, correct, count_lost }
 import ./estimates { EstimatedRun, add_estimate, are_in_order, is_listed }
 import ./half_hour { HalfHour, Limit, Output, Prices, Share, TooLarge, is_too_large, settle }
 import ./ledger { Account, Ledger, shares_of }

@@ -1,4 +1,4 @@
-// Lemmas that the pool's proofs use. Callers rely on none of them.
+// Lemmas that the proofs about a pool use. Callers rely on none of them.
 part of pool
 
 proof fn blameless_shares(pool: Pool, owner: Text, period: Period, estimate: Bool) {
@@ -41,16 +41,6 @@ proof fn same_shares(
   claim shares_of(account, shares, accounts) == shares_of(owner, shares, owners)
 }
 
-proof fn each_site_has_one_line(pool: Pool, statement: Statement, periods: [Period], name: Text) {
-  require pool.has_sites(statement.sites, periods)
-  claim statement.sites.all_distinct(line => line.site)
-  claim pool.sites.has(name) == statement.sites.any(line => line.site == name)
-  claim every period in periods {
-    pool.has_promise(name, period)
-      == statement.sites.any(line => line.site == name and line.promised.has(period))
-  }
-}
-
 proof fn absences_are_counted(
   pool: Pool,
   name: Text,
@@ -73,20 +63,26 @@ proof fn absences_are_counted(
   }
 }
 
-proof fn losses_are_counted(
-  before: Pool,
-  after: Pool,
-  line: SiteStatement,
-  now: Statement,
+internal proof fn each_site_has_one_line(
+  pool: Pool,
+  statement: Statement,
   periods: [Period],
+  name: Text,
 ) {
-  require line.promised == periods.filter(period => before.has_promise(line.site, period))
-  require every period in periods {
-    after.has_promise(line.site, period)
-      == now.sites.any(own => own.site == line.site and own.promised.has(period))
+  require pool.has_sites(statement.sites, periods)
+  claim statement.sites.all_distinct(line => line.site)
+  claim pool.sites.has(name) == statement.sites.any(line => line.site == name)
+  claim every period in periods {
+    pool.has_promise(name, period)
+      == statement.sites.any(line => line.site == name and line.promised.has(period))
   }
+}
 
-  claim count_lost(line, now) == periods.count(period => {
-    before.has_promise(line.site, period) and not after.has_promise(line.site, period)
-  })
+internal proof fn each_contract_is_listed_once(pool: Pool, statement: Statement, name: Text) {
+  require pool.sorted_contracts() returns _ and statement.contracts == pool.sorted_contracts()
+  claim statement.contracts.all_distinct(own => own.owner)
+  claim if pool.contract_of(name) is some(terms) { statement.contracts.has(terms) }
+
+  prove is_rising(pool.owner_names())
+  prove pool.owner_names().has(name) == pool.contracts.has(name)
 }

@@ -15,9 +15,13 @@ spec fn Pool.lacks_reading(self, name: Str, period: Period) -> Bool {
   @sites.get(name) is some(site) and site.promises.has(period) and not site.readings.has(period)
 }
 
-spec fn Pool.has_promise(self, name: Str, period: Period) -> Bool {
+internal spec fn Pool.has_promise(self, name: Str, period: Period) -> Bool {
   @sites.get(name) is some(site) and site.promises.has(period)
 }
+
+// These are none if there's no such site or owner.
+internal spec fn Pool.listed_owner(self, name: Text) -> Text? { @sites.get(name)?.owner }
+internal spec fn Pool.contract_of(self, owner: Text) -> Contract? { @contracts.get(owner) }
 
 // Whether the lines are the pool's sites, in order of name, each with its own owner and promises.
 spec fn Pool.has_sites(self, lines: [SiteStatement], periods: [Period]) -> Bool {
@@ -277,59 +281,5 @@ pub proof fn no_absence_is_hidden(
 
   if pool.sites.get(line.site) is some(site) {
     absences_are_counted(pool, line.site, site, estimate, periods_in(month))
-  }
-}
-
-// Whatever else has changed between two pools, a correction tells of each site's lost half hours,
-// each site's new owner and each owner's new terms.
-pub proof fn a_correction_hides_nothing(
-  before: Pool,
-  after: Pool,
-  month: time.YearMonth,
-  estimate: [Bool; 2],
-  paid: Statement,
-  now: Statement,
-  corrected: Correction,
-  name: Text,
-) {
-  require before.statement(month, estimate[0]) returns found and found == paid
-  require after.statement(month, estimate[1]) returns found and found == now
-  require corrected == correct(paid, now)
-
-  spec lost = periods_in(month)
-    .count(period => before.has_promise(name, period) and not after.has_promise(name, period))
-
-  claim (lost > 0) == corrected.losses.any(loss => loss.site == name)
-  claim every loss in corrected.losses {
-    if loss.site == name { loss.half_hours == lost }
-  }
-
-  claim if before.sites.get(name) is some(was) and after.sites.get(name) is some(site) {
-    (was.owner != site.owner) == corrected.owner_changes.any(
-      change => change.site == name and change.paid == was.owner and change.now == site.owner
-    )
-  }
-
-  claim if before.contracts.get(name) is some(was) and after.contracts.get(name) is some(terms) {
-    (was != terms) == corrected.terms_changes.any(change => change.owner == name)
-  }
-
-  spec periods = periods_in(month)
-  each_site_has_one_line(before, paid, periods, name)
-  each_site_has_one_line(after, now, periods, name)
-  prove every line in paid.sites {
-    if line.site == name { count_lost(line, now) == lost }
-  } by {
-    if line.site == name { losses_are_counted(before, after, line, now, periods) }
-  }
-
-  prove is_rising(after.owner_names())
-  prove now.contracts.all_distinct(own => own.owner)
-  prove if before.contracts.get(name) is some(terms) { paid.contracts.has(terms) } by {
-    prove before.owner_names().has(name) == before.contracts.has(name)
-  }
-
-  prove if after.contracts.get(name) is some(terms) { now.contracts.has(terms) } by {
-    prove after.owner_names().has(name) == after.contracts.has(name)
   }
 }
