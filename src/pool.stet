@@ -5,7 +5,7 @@
 
 pub module
 
-part pool_spec, pool_lemmas
+part pool_spec, pool_guarantees, pool_lemmas
 
 import time
 import ./contract { Contract, Percent }
@@ -82,27 +82,6 @@ pub fn Pool.new() -> Pool {
   claim result.contracts.is_empty() and result.sites.is_empty() and result.prices.is_empty()
 
   Pool { contracts: Map(), sites: Map(), prices: Map() }
-}
-
-// Whether `after` is `before` with a new entry, and no other change.
-spec fn has_gained<K: Key + Copy, V: Copy>(
-  after: Map<K, V>,
-  before: Map<K, V>,
-  key: K,
-  value: V,
-) -> Bool {
-  after.get(key) is some(added) and identical(added, value) and every other: K {
-    other == key or identical(after.get(other), before.get(other))
-  }
-}
-
-// Whether this pool is `before`, apart from the site with this name.
-spec fn Pool.is_same_but_for(self, name: Str, before: Pool) -> Bool {
-  identical(@contracts, before.contracts)
-    and identical(@prices, before.prices)
-    and every other: Text {
-      other == name or identical(@sites.get(other), before.sites.get(other))
-    }
 }
 
 pub fn Pool.add_contract(edit self, take contract: Contract) fails Problem {

@@ -1,42 +1,60 @@
-// What a pool's records say about a half hour, in the terms that its claims use, and the harm that
-// they rule out. None of this runs.
+// The terms that the pool's claims use: first for its records, then for a half hour, and then for a
+// month. They repeat the code on purpose, so that one slip can't change both. None of this runs.
 part of pool
 
-// Whether the site has a reading and no promise, or a promise and no reading or estimate.
-spec fn Site.has_gap(self, period: Period, estimate: Bool) -> Bool {
-  if @readings.has(period) {
-    not @promises.has(period)
-  } else {
-    @promises.has(period) and not estimate
+// Whether `after` is `before` with a new entry, and no other change.
+spec fn has_gained<K: Key + Copy, V: Copy>(
+  after: Map<K, V>,
+  before: Map<K, V>,
+  key: K,
+  value: V,
+) -> Bool {
+  after.get(key) is some(added) and identical(added, value) and every other: K {
+    other == key or identical(after.get(other), before.get(other))
   }
+}
+
+// Whether this pool is `before`, apart from the site with this name.
+spec fn Pool.is_same_but_for(self, name: Str, before: Pool) -> Bool {
+  identical(@contracts, before.contracts)
+    and identical(@prices, before.prices)
+    and every other: Text {
+      other == name or identical(@sites.get(other), before.sites.get(other))
+    }
+}
+
+spec fn Pool.site_names(self) -> [Text] { @sites.keys().sorted() }
+
+spec fn Pool.owner_names(self) -> [Text] { @contracts.keys().sorted() }
+
+// Whether the names are in order, with none repeated.
+spec fn is_rising(names: [Text]) -> Bool {
+  every j in 0..names.size {
+    every i in 0..j { names[i] < names[j] }
+  }
+}
+
+spec fn Pool.owner_of(self, name: Text) -> Text { @sites.get(name)?.owner else "" }
+
+// These are none if there's no such site or owner.
+internal spec fn Pool.listed_owner(self, name: Text) -> Text? { @sites.get(name)?.owner }
+internal spec fn Pool.contract_of(self, owner: Text) -> Contract? { @contracts.get(owner) }
+
+internal spec fn Pool.has_promise(self, name: Str, period: Period) -> Bool {
+  @sites.get(name) is some(site) and site.promises.has(period)
 }
 
 spec fn Pool.lacks_reading(self, name: Str, period: Period) -> Bool {
   @sites.get(name) is some(site) and site.promises.has(period) and not site.readings.has(period)
 }
 
-internal spec fn Pool.has_promise(self, name: Str, period: Period) -> Bool {
-  @sites.get(name) is some(site) and site.promises.has(period)
-}
-
-// These are none if there's no such site or owner.
-internal spec fn Pool.listed_owner(self, name: Text) -> Text? { @sites.get(name)?.owner }
-internal spec fn Pool.contract_of(self, owner: Text) -> Contract? { @contracts.get(owner) }
-
-// Whether the lines are the pool's sites, in order of name, each with its own owner and promises.
-spec fn Pool.has_sites(self, lines: [SiteStatement], periods: [Period]) -> Bool {
-  lines.size == @site_names().size and every i, line in lines {
-    line.site == @site_names()[i]
-      and @sites.get(line.site) is some(site)
-      and line.owner == site.owner
-      and line.promised == periods.filter(period => site.promises.has(period))
-  }
-}
-
-// Whether no site has a real reading in the month.
-spec fn Pool.is_unread(self, month: time.YearMonth) -> Bool {
-  every _, site in @sites {
-    every period in periods_in(month) { not site.readings.has(period) }
+// Whether these are the pool's sites, in order of name.
+spec fn Pool.has_members(self, members: [Member]) -> Bool {
+  members.size == @site_names().size and every i, member in members {
+    member.name == @site_names()[i]
+      and @sites.get(member.name) is some(site)
+      and identical(member.site, site)
+      and @contracts.get(site.owner)?.estimate_percent == member.estimate_percent
   }
 }
 
@@ -54,25 +72,6 @@ spec fn Pool.output_of(self, name: Text, period: Period, estimate: Bool) -> Outp
   if estimate { Output.estimate(promised, limit, percent) } else { none }
 }
 
-spec fn Pool.site_names(self) -> [Text] { @sites.keys().sorted() }
-
-// Whether these are the pool's sites, in order of name.
-spec fn Pool.has_members(self, members: [Member]) -> Bool {
-  members.size == @site_names().size and every i, member in members {
-    member.name == @site_names()[i]
-      and @sites.get(member.name) is some(site)
-      and identical(member.site, site)
-      and @contracts.get(site.owner)?.estimate_percent == member.estimate_percent
-  }
-}
-
-// Whether the names are in order, with none repeated.
-spec fn is_rising(names: [Text]) -> Bool {
-  every j in 0..names.size {
-    every i in 0..j { names[i] < names[j] }
-  }
-}
-
 // The sites that took part in a half hour, in order of name.
 spec fn Pool.sites_in(self, period: Period, estimate: Bool) -> [Text] {
   @site_names().filter(name => @output_of(name, period, estimate) is not none)
@@ -80,6 +79,15 @@ spec fn Pool.sites_in(self, period: Period, estimate: Bool) -> [Text] {
 
 spec fn Pool.outputs_in(self, period: Period, estimate: Bool) -> [Output] {
   @site_names().filter_map(name => @output_of(name, period, estimate))
+}
+
+// Whether the site has a reading and no promise, or a promise and no reading or estimate.
+spec fn Site.has_gap(self, period: Period, estimate: Bool) -> Bool {
+  if @readings.has(period) {
+    not @promises.has(period)
+  } else {
+    @promises.has(period) and not estimate
+  }
 }
 
 spec fn Pool.has_gap(self, period: Period, estimate: Bool) -> Bool {
@@ -109,177 +117,25 @@ spec fn Pool.penalty_in(self, period: Period, estimate: Bool) -> Int {
   @half_hour(period, estimate)?.penalty.units else 0
 }
 
-spec fn Pool.owner_names(self) -> [Text] { @contracts.keys().sorted() }
-
-spec fn Pool.owner_of(self, name: Text) -> Text { @sites.get(name)?.owner else "" }
-
 // The shares of one owner's sites in a half hour.
 spec fn Pool.shares_owned(self, owner: Text, period: Period, estimate: Bool) -> [Share] {
   settled = @half_hour(period, estimate) else return []
   shares_of(owner, settled.shares, @sites_in(period, estimate).map(name => @owner_of(name)))
 }
 
-// What an owner would check of a share, straight from the site's records. It doesn't use
-// `output_of`, so that one slip can't change both. Whatever an estimate's size, its site is judged
-// as if it had sent all that it promised and was allowed to.
-spec fn Site.is_fairly_judged(self, period: Period, share: Share) -> Bool {
-  promised = @promises.get(period) else return false
-  metered = @readings.get(period)?.metered else min(promised, @limit_in(period) else promised)
-  battery = @readings.get(period)?.battery else 0
-  share.error.units == metered.units - promised.units + share.excused.units
-    and (share.saved == 0 or battery != 0)
-    and (share.excused == 0 or any order in @shutdowns {
-      order.from <= period < order.until
-        and (order.limit == 0 or share.excused.units == promised.units - order.limit.units)
-    })
-    and every order in @shutdowns {
-      if order.from <= period < order.until {
-        share.excused.units >= promised.units - order.limit.units
-          and if order.limit == 0 and metered <= min(promised, 0) { share.penalty == 0 }
-      }
-    }
-}
-
-// A breakdown has each site that has a reading, or a promise to estimate one from, and has it once.
-pub proof fn no_site_is_lost_or_repeated(
-  pool: Pool,
-  period: Period,
-  estimate: Bool,
-  breakdown: Breakdown,
-) {
-  require pool.breakdown(period, estimate) returns some(found) and found == breakdown
-  claim every name, site in pool.sites {
-    breakdown.sites.has(name)
-      == (site.readings.has(period) or (estimate and site.promises.has(period)))
-  }
-
-  claim is_rising(breakdown.sites)
-
-  prove is_rising(pool.site_names())
-  prove every name, _ in pool.sites { pool.site_names().has(name) }
-}
-
-// A site is judged by its own records, and protected by its own orders and no others.
-pub proof fn a_site_is_fairly_judged(
-  pool: Pool,
-  period: Period,
-  estimate: Bool,
-  breakdown: Breakdown,
-  i: Size,
-) {
-  require pool.breakdown(period, estimate) returns some(found) and found == breakdown
-  require i < breakdown.sites.size
-  claim pool.sites.get(breakdown.sites[i]) is some(site)
-    and site.is_fairly_judged(period, breakdown.half_hour.shares[i])
-
-  outputs_match_sites(pool, period, estimate, pool.site_names())
-  prove pool.output_of(breakdown.sites[i], period, estimate) == breakdown.outputs[i]
-}
-
-// A real reading is settled as it is. Only a missing one is estimated, and only on request. The
-// estimate is the most that its owner's percentage and its orders allow, and has no part in the
-// miss.
-pub proof fn only_a_missing_reading_is_estimated(
-  pool: Pool,
-  period: Period,
-  estimate: Bool,
-  breakdown: Breakdown,
-  i: Size,
-) {
-  require pool.breakdown(period, estimate) returns some(found) and found == breakdown
-  require i < breakdown.sites.size
-
-  spec output = breakdown.outputs[i]
-  spec share = breakdown.half_hour.shares[i]
-
-  claim pool.sites.get(breakdown.sites[i]) is some(site) and match site.readings.get(period) {
-    some(reading) => output.metered == reading.metered
-      and output.battery == reading.battery
-      and share.role is not :estimated
-    none => estimate
-      and pool.contracts.get(site.owner) is some(terms)
-      and site.is_most_allowed(period, terms.estimate_percent, output.metered)
-      and output.battery == 0
-      and share.role is :estimated
-      and share.error == 0
-      and share.penalty == 0
-      and share.saved == 0
-  }
-
-  // Whatever the percentage, a real reading is paid in full, and an estimate never turns a promise
-  // to send energy into drawing it, or understates a promise to draw it.
-  claim pool.sites.get(breakdown.sites[i]) is some(site) and match site.readings.get(period) {
-    some(reading) => pool.prices.get(period) is some(prices)
-      and share.sales.units == reading.metered.units * prices.energy.units
-    none =>
-      site.promises.get(period) is some(promised) and min(promised, 0) <= output.metered <= promised
-  }
-
-  outputs_match_sites(pool, period, estimate, pool.site_names())
-  prove pool.output_of(breakdown.sites[i], period, estimate) == breakdown.outputs[i]
-}
-
-// Whether `kwh` is the least of the limits that are in force and `percent` of the site's promise,
-// rounded down. A promise of zero or less counts in full.
-spec fn Site.is_most_allowed(self, period: Period, percent: Percent, kwh: Kwh) -> Bool {
-  promised = @promises.get(period) else return false
-  wh = if promised > 0 { promised.units * percent.units / 10_000 } else { promised.units }
-  kwh.units <= wh
-    and every order in @shutdowns {
-      if order.from <= period < order.until { kwh <= order.limit }
-    }
-    and (kwh.units == wh
-      or any order in @shutdowns { order.from <= period < order.until and kwh == order.limit })
-}
-
-// Whether none of the owner's sites caused a half hour's miss.
-spec fn Pool.is_blameless(self, owner: Text, period: Period, estimate: Bool) -> Bool {
-  settled = @half_hour(period, estimate) else return true
-  every i, name in @sites_in(period, estimate) {
-    if @sites.get(name)?.owner == owner { settled.shares.get(i)?.role is not some(:caused) }
+// Whether no site has a real reading in the month.
+spec fn Pool.is_unread(self, month: time.YearMonth) -> Bool {
+  every _, site in @sites {
+    every period in periods_in(month) { not site.readings.has(period) }
   }
 }
 
-// Whatever anyone else's sites did, an owner pays no penalty in a month when their own caused no
-// miss.
-pub proof fn nobody_pays_for_another(
-  pool: Pool,
-  month: time.YearMonth,
-  estimate: Bool,
-  line: OwnerStatement,
-) {
-  require pool.statement(month, estimate) returns statement and statement.owners.has(line)
-  require every period in periods_in(month) { pool.is_blameless(line.owner, period, estimate) }
-  claim line.earnings.penalty == 0 and line.misses_caused == 0
-
-  prove every period in periods_in(month) {
-    pool.shares_owned(line.owner, period, estimate)
-      .all(share => share.penalty == 0 and share.role is not :caused)
-  } by {
-    blameless_shares(pool, line.owner, period, estimate)
-  }
-
-  spec shares =
-    periods_in(month).flat_map(period => pool.shares_owned(line.owner, period, estimate))
-  prove every share in shares { share.penalty == 0 and share.role is not :caused }
-  prove shares.sum(share => share.penalty.units) == 0
-}
-
-// A site's count is of just the half hours that were settled and had no promise from it.
-pub proof fn no_absence_is_hidden(
-  pool: Pool,
-  month: time.YearMonth,
-  estimate: Bool,
-  statement: Statement,
-  line: SiteStatement,
-) {
-  require pool.statement(month, estimate) returns found and found == statement
-  require statement.sites.has(line)
-  claim statement.half_hours_without(line) == periods_in(month).count(period => {
-    pool.sites_in(period, estimate).size > 0 and not pool.has_promise(line.site, period)
-  })
-
-  if pool.sites.get(line.site) is some(site) {
-    absences_are_counted(pool, line.site, site, estimate, periods_in(month))
+// Whether the lines are the pool's sites, in order of name, each with its own owner and promises.
+spec fn Pool.has_sites(self, lines: [SiteStatement], periods: [Period]) -> Bool {
+  lines.size == @site_names().size and every i, line in lines {
+    line.site == @site_names()[i]
+      and @sites.get(line.site) is some(site)
+      and line.owner == site.owner
+      and line.promised == periods.filter(period => site.promises.has(period))
   }
 }
