@@ -6,7 +6,7 @@ import time
 import ./correction
 import ./folder
 import ./period { Period, periods_in }
-import ./pool { Statement }
+import ./pool { Problem, Statement, no_readings_text }
 import ./report
 
 // Divides a solar pool's earnings and penalties among its owners. FOLDER holds contracts.csv,
@@ -26,38 +26,39 @@ type Command =
 
 Arguments is cli.Cli { command as "COMMAND" }
 
-// A statement of zeros would hide a mistyped date or the wrong folder.
-data NoReadings { when: Text }
-
-NoReadings is Shown {
-  fn text(self) -> Text { "there are no readings for {@when}" }
+// What stopped the command. `cli` reports a wrong command line itself, also with 2.
+table Fault   | exit_code: u8 {
+  bad_records | 1
+  bad_path    | 2
+  lost_output | 3
 }
 
-// Says which of a correction's two folders was refused.
-data BadFolder { name: Text, reason: Text, is_unreadable: Bool }
+data Refusal { fault: Fault, message: Text }
 
-BadFolder is Shown {
-  fn text(self) -> Text { "{@name}: {@reason}" }
-}
-
-// Its correction would be all zeros, whatever had changed since the month was paid.
-data SameFolder { paid: Text, now: Text }
-
-SameFolder is Shown {
-  fn text(self) -> Text { "{@paid} and {@now} are the same folder" }
+// Turns whatever reading or settling a folder fails with into a Refusal.
+fn or_refuse<T>(work: fn() -> T fails io.Error | folder.BadFile | Problem) -> T fails Refusal {
+  work() catch e {
+    fault: Fault = if e is io.Error(_) { :bad_path } else { :bad_records }
+    fail Refusal { fault, message: "{e}" }
+  }
 }
 
 fn settle_month(path: Path, month: time.YearMonth, estimate: Bool) -> Statement {
   periods = periods_in(month)
-  statement = folder.read_pool(path, periods[0], periods[periods.size - 1], estimate)
-    .statement(month, estimate)
-  if statement.half_hours == 0 { fail NoReadings { when: "{month}" } }
-  statement
+  or_refuse(() => {
+    statement = folder.read_pool(path, periods[0], periods[periods.size - 1], estimate)
+      .statement(month, estimate)
+
+    // A statement of zeros would hide a mistyped date or the wrong folder.
+    if statement.half_hours == 0 { fail Problem.no_readings(month) }
+    statement
+  })
 }
 
+// Says which of a correction's two folders was refused.
 fn settle_folder(files: cli.File, month: time.YearMonth, estimate: Bool) -> Statement {
   settle_month(files.path(), month, estimate) catch e {
-    fail BadFolder { name: "{files}", reason: "{e}", is_unreadable: e is io.Error(_) }
+    fail Refusal { ..e, message: "{files}: {e.message}" }
   }
 }
 
@@ -67,27 +68,32 @@ fn correction_report(
   month: time.YearMonth,
   estimate: Bool,
 ) -> Text {
-  is_same = folder.is_same(paid_files.path(), files.path()) catch e {
-    // Reading them says which of the two is at fault, and names PAID if both are.
-    _ = settle_folder(paid_files, month, estimate: true)
-    _ = settle_folder(files, month, estimate)
-    fail e
+  // If the paths can't be compared, that's only reported last. Reading the folders says which of
+  // the two is at fault, and names PAID if both are.
+  var not_compared: Refusal? = none
+  is_same = or_refuse(() => folder.is_same(paid_files.path(), files.path())) catch e {
+    not_compared = e
+    false
   }
 
-  if is_same { fail SameFolder { paid: "{paid_files}", now: "{files}" } }
+  // The correction would be all zeros, whatever had changed since the month was paid.
+  if is_same {
+    fail Refusal { fault: :bad_path, message: "{paid_files} and {files} are the same folder" }
+  }
 
   paid = settle_folder(paid_files, month, estimate: true)
   now = settle_folder(files, month, estimate)
+  if not_compared is some(refusal) { fail refusal }
   report.correction_text(month, correction.correct(paid, now))
 }
 
 fn half_hour_report(path: Path, start: Period, estimate: Bool) -> Text {
-  breakdown = folder.read_pool(path, start, start, estimate).breakdown(start, estimate)
-    else fail NoReadings { when: "{start}" }
+  found = or_refuse(() => folder.read_pool(path, start, start, estimate).breakdown(start, estimate))
+  breakdown = found else fail Refusal { fault: :bad_records, message: no_readings_text("{start}") }
   report.breakdown_text(start, breakdown)
 }
 
-fn run(arguments: Arguments) -> Text {
+fn run(arguments: Arguments) -> Text fails Refusal {
   Arguments { estimate, command } = arguments
   match command {
     :statement(files, month) =>
@@ -97,17 +103,16 @@ fn run(arguments: Arguments) -> Text {
   }
 }
 
-fn report_error(exit_code: u8, message: Str) -> u8 {
-  io.report(exit_code, "solar-pool: {system.unquoted_line(message)}")
+fn report_error(fault: Fault, message: Str) -> u8 {
+  io.report(fault.exit_code, "solar-pool: {system.unquoted_line(message)}")
 }
 
 fn main() -> u8 {
   arguments = cli.read<Arguments>("solar-pool") catch e { return cli.report(e) }
-  text = run(arguments) catch e {
-    is_bad_path = e is io.Error(_) | BadFolder { is_unreadable: true, .. } | SameFolder(_)
-    return report_error(if is_bad_path { 2 } else { 1 }, "{e}")
+  text = run(arguments) catch e { return report_error(e.fault, e.message) }
+  io.write_stdout(text) catch e {
+    return report_error(:lost_output, "the output is incomplete: {e}")
   }
 
-  io.write_stdout(text) catch e { return report_error(3, "the output is incomplete: {e}") }
   0
 }

@@ -75,8 +75,11 @@ pub Problem is Shown {
       :missing_prices(period) => "{period} has no prices"
       :missing_promise(site, period) => "\"{site}\" has a reading for {period}, but no promise"
       :missing_reading(site, period) => "\"{site}\" has a promise for {period}, but no reading"
-      :no_readings(month) => "there are no readings for {month}"
+      :no_readings(month) => no_readings_text("{month}")
       :too_large(period) => "the energy in {period} is worth over ten billion yen"
     }
   }
 }
+
+// The command says the same of a half hour in which no site took part.
+internal fn no_readings_text(when: Str) -> Text { "there are no readings for {when}" }
