@@ -82,7 +82,4 @@ internal proof fn each_contract_is_listed_once(pool: Pool, statement: Statement,
   require pool.sorted_contracts() returns _ and statement.contracts == pool.sorted_contracts()
   claim statement.contracts.all_distinct(own => own.owner)
   claim if pool.contract_of(name) is some(terms) { statement.contracts.has(terms) }
-
-  prove is_rising(pool.owner_names())
-  prove pool.owner_names().has(name) == pool.contracts.has(name)
 }
