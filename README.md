@@ -1,57 +1,17 @@
 # Solar Pool Shortfall Charges
 
-A library, with a small command, that divides a solar pool's earnings and forecast penalties among
-its rooftops. Each half hour, surpluses offset shortages, the sites that erred in the costly
-direction share the grid's penalty, and batteries are credited with the penalty that they saved.
-Each month is closed in whole yen, under the owners' contracts. A month that lacks readings can be
-paid on estimates, and corrected when they arrive. NOTES.md has the detailed rules.
+This program works out what each rooftop owner in a solar pool is paid for a month.
 
-## Shutdown orders
+An aggregator promises the grid a combined output from many rooftops, which are called sites, and
+pays a penalty whenever the total misses. The program divides the pool's earnings among the owners,
+charges each penalty to the sites that caused the miss, and rewards the batteries that helped. It
+closes each month in whole yen, under the owners' contracts. It's a library, written in Stet, with a
+small command that reads the records from a folder of CSV files.
 
-An order lowers a site's promise to its limit, and no further. That difference is what's excused, so
-a limit at or above the promise excuses nothing. The site's error is what it sent, less the lowered
-promise, and it's charged, counted and credited for its battery like any other site. Under a full
-stop, which has a limit of 0, a site is never short, even if it draws energy.
+## Getting a month's statement
 
-A meter can't say why output was lost, so a site that cuts deeper than a partial order asks is short
-by the difference. If a site can only obey an order by switching off, record it as a full stop.
-
-## Batteries
-
-A battery counts only for the part of its site's error that it made, which `explain` shows as "By
-battery". That column doesn't show what a battery did to make up for its own panels, or anything
-that it did while its site broke an order.
-
-## Limits of the rules
-
-- Batteries share one net saving, so that the aggregator never pays for more than they saved
-  together. So one that makes the miss worse lowers the others' credit, and one that softens a
-  shortage gets nothing if another owner's battery made all of that shortage by charging. One that
-  wasn't needed, since another had covered the whole shortage, can still get a share.
-- An order excuses only its own site. It can remove a surplus that would have offset another site's
-  shortage, even the same owner's. If one site is 5 kWh over and another 5 short, nobody pays. If an
-  order holds the first to its promise, the second pays for its 5 kWh.
-- Direction decides who pays. A site that's 12 kWh over, when the rest are 10 short, pays for the
-  pool's 2 kWh surplus, although it made the miss smaller.
-- Readings can't show whether a promise was honest. An owner who promises at one site, and delivers
-  from a battery at another, earns a reward at the aggregator's cost. The contract's battery
-  percentage is the only guard.
-
-## The command
-
-Build it with `stet build`, and try it on the example:
-
-    $ tmp/main explain example 2027-04-10T11:30
-    Half hour from 2027-04-10T11:30, in kWh and yen
-
-    Site         Role      Promised  Excused  Metered    Error  By battery  Penalty  Saved
-    aoki-barn    caused      20.000    0.000    8.000  -12.000       0.000      240      0
-    aoki-house   softened     3.000    0.000    4.000    1.000       0.000        0      0
-    baba-school  caused      40.000    0.000   34.000   -6.000       0.000      120      0
-    chiba-shop   softened    10.000    0.000   15.000    5.000       5.000        0    150
-
-    The pool was 12.000 kWh short, for a penalty of 360 yen.
-    Without the kWh under "By battery", it would have been 17.000 kWh short.
+Run `stet build` in this folder, which writes the command to tmp/main. Then give it a folder of
+records and a month. The folder example/ has a small pool's records for April 2027:
 
     $ tmp/main statement example 2027-04
     Statement for 2027-04, in yen: 3 half hours
@@ -76,22 +36,51 @@ Build it with `stet build`, and try it on the example:
     Aggregator's share     -67
     Owners' payments     1,340
 
+Each owner's row adds up to their payment. "Absorbed" is the part of their penalty that's above
+their cap, which the aggregator pays for them. "Misses caused" and "Misses softened" count each of
+an owner's sites once for each half hour, and "Excused kWh" is the promised energy that shutdown
+orders waived. The owners' payments and the aggregator's share add up to the net settlement.
+
+To settle your own pool, copy example/ and replace its rows with yours, as "The records" describes.
+Before you pay anyone, follow the steps in "Paying a month, and correcting it".
+
+To see who caused the miss in one half hour, give `explain` the time at which it starts:
+
+    $ tmp/main explain example 2027-04-10T11:30
+    Half hour from 2027-04-10T11:30, in kWh and yen
+
+    Site         Role      Promised  Excused  Metered    Error  By battery  Penalty  Saved
+    aoki-barn    caused      20.000    0.000    8.000  -12.000       0.000      240      0
+    aoki-house   softened     3.000    0.000    4.000    1.000       0.000        0      0
+    baba-school  caused      40.000    0.000   34.000   -6.000       0.000      120      0
+    chiba-shop   softened    10.000    0.000   15.000    5.000       5.000        0    150
+
+    The pool was 12.000 kWh short, for a penalty of 360 yen.
+    Without the kWh under "By battery", it would have been 17.000 kWh short.
+
+The command exits with 1 if the records are wrong or incomplete, with 2 for a wrong command line or
+a file that can't be read, and with 3 if its output was lost.
+
+## The records
+
 The folder holds six CSV files, each with a header. Blank rows above it are skipped, but count in a
 message's line number.
 
-| File | Columns | |
+| File | Columns | What it holds |
 |-|-|-|
-| contracts.csv | owner, fee_percent, battery_percent, penalty_cap, and optionally estimate_percent | The aggregator's part of the sales, the owner's part of what their batteries saved, a monthly cap in yen, or blank for none, and how much of a promise is estimated, or blank for 100 |
-| sites.csv | site, owner | |
-| prices.csv | start, energy, shortage, surplus | In yen per kWh: the price of energy, and the two penalty rates |
-| promises.csv | site, start, kwh | |
-| readings.csv | site, start, kwh, battery_kwh | What the site sent to the grid, and how much of it came from a battery, or blank for none. Drawing and charging are negative |
-| shutdowns.csv | site, from, until, limit_kwh | The most that the site may send in each half hour, which is 0 for a full stop. `until` isn't included |
+| contracts.csv | owner, fee_percent, battery_percent, penalty_cap, and optionally estimate_percent | The fee is the aggregator's part of the sales, and the battery percentage is the owner's part of what their batteries saved. The cap is in yen for a calendar month, or blank for none. The last column says how much of a promise is estimated, and is 100 if blank. |
+| sites.csv | site, owner | Each site has one owner, who needs a contract. |
+| prices.csv | start, energy, shortage, surplus | These are a half hour's price of energy and its two penalty rates, in yen per kWh. |
+| promises.csv | site, start, kwh | This is what the site promised to send in that half hour. |
+| readings.csv | site, start, kwh, battery_kwh | This is what the site sent to the grid, and how much of it came from a battery, or blank for none. Drawing and charging are negative. |
+| shutdowns.csv | site, from, until, limit_kwh | The limit is the most that the site may send in each half hour, and is 0 for a full stop. `until` isn't included. |
 
-Times are in Japan, on the hour or half hour. Energy has up to three decimal places, and prices and
-percentages up to two. "Misses caused" and "Misses softened" count each of an owner's sites once for
-each half hour. The command exits with 1 if the records are wrong or incomplete, with 2 for a wrong
-command line or a file that can't be read, and with 3 if its output was lost.
+Times are in Japan, on the hour or half hour, and are written as 2027-04-10T11:30. Energy has up to
+three decimal places, and prices and percentages up to two.
+
+A site with neither a promise nor a reading takes no part in that half hour. If it has just one of
+them, or the half hour has no prices, nothing is settled, except that a missing reading is estimated
+on request. A repeated record is refused too, unless it's an order.
 
 A month can be closed while the next one's rows are still coming in. A row of prices, promises or
 readings is left out, whatever its other cells hold, if its start is a valid half hour that wasn't
@@ -101,26 +90,54 @@ is refused: a bad cell in a row that's needed, a time that isn't valid, an order
 after it starts, a line that isn't valid CSV or has the wrong number of cells, a missing column, and
 anything wrong in the contracts or sites.
 
-A full month of 10,000 sites, which is 1 GB of CSV, takes about 10 seconds and 2 GB of memory. Each
-half hour looks through all of a site's orders, so with a separate order for every site and half
-hour, it takes about a minute. A correction settles two months in turn, so it takes twice as long,
-and a tenth more memory. The longest list of estimates, with every other reading missing, brings a
-statement to 30 seconds and 4 GB.
+## How a month is settled
 
-## Paying on estimates, and correcting the month
+The grid buys all metered energy at the half hour's price. A site's error is what it sent, less what
+it promised. Surpluses offset shortages, and what's left is the pool's miss, for which the grid
+charges one rate per kWh if it's a shortage and another if it's a surplus. The sites that erred in
+that direction share the penalty, in proportion to their errors.
+
+At the end of the month, the grid's sales and penalty are each rounded down to the yen, and the
+owners' add up to them. Fees and battery rewards round down, and there's no fee on negative sales.
+The aggregator keeps the fees, and pays the rewards and whatever is above the caps. NOTES.md has the
+rules that must always hold, and the finer ones that this page leaves out.
+
+### Shutdown orders
+
+An order lowers a site's promise to its limit, and no further. That difference is what's excused, so
+a limit at or above the promise excuses nothing. The site's error is what it sent, less the lowered
+promise, so anything beyond that is a surplus. It's charged, counted and credited for its battery
+like any other site. Under a full stop, which has a limit of 0, a site is never short, even if it
+draws energy. Orders may overlap, or be repeated, and then the lowest limit applies.
+
+### Batteries
+
+A battery counts only for the part of its site's error that it made, which `explain` shows as "By
+battery". That column doesn't show what a battery did to make up for its own panels, or anything
+that it did while its site broke an order. The batteries' saving is the penalty that the pool would
+have paid without those kWh, less the real one. Those that worked against the miss, as it would have
+been, share the saving by their kWh, and each owner's reward is their percentage of that.
+
+## Paying a month, and correcting it
+
+A month that lacks readings can be paid on estimates, and corrected when they arrive.
+
+### Estimates
 
 A missing reading stops `statement` and `explain`, unless you give them `--estimate`. Then a site
 that has a promise and no reading is taken to have sent its owner's percentage of its promise, or
 the lowest limit in force if that's less, with nothing from its battery. `explain` gives it the role
-`estimated`, and a statement lists its estimates. A row whose `kwh` and `battery_kwh` are both empty
-is a missing reading too, but it needs a promise, and can't be a second row for its site and half
-hour. Nothing else is estimated, and a month without one real reading is refused.
+`estimated`, and a statement lists its estimates, with a line for each unbroken run of a site's half
+hours in that month. A row whose `kwh` and `battery_kwh` are both empty is a missing reading too,
+but it needs a listed site and a promise, and can't be a second row for its site and half hour.
+Nothing else is estimated, and a month without one real reading is refused.
 
-The percentage is the contract's `estimate_percent`, from 0 to 100. A lower one makes it less likely
-that the owner will have to give money back. A blank cell, or no such column, means 100, and a bad
-one is refused even without `--estimate`. Each half hour's estimate is rounded down to 0.001 kWh,
-and a promise of zero or less is taken in full. What the percentage leaves out is neither a shortage
-nor excused, and a real reading is always paid in full. So at 90%:
+The percentage is the contract's `estimate_percent`, from 0 to 100. At a positive price, a lower one
+makes it less likely that the owner will have to give money back. A blank cell, or no such column,
+means 100, and a bad one is refused even without `--estimate`. Each half hour's estimate is rounded
+down to 0.001 kWh, and a promise of zero or less is taken in full. What the percentage leaves out is
+neither a shortage nor excused, so an order excuses the same whatever the percentage. A real reading
+is always paid in full. These are some estimates at 90%:
 
 | Promised | Limit | Metered | Excused | Error |
 |-:|-:|-:|-:|-:|
@@ -137,6 +154,8 @@ it would change what the copy says was paid.
 **Estimates are provisional for every owner,** and not just those on the list. An estimate makes no
 error, but the real reading usually does. That changes the pool's miss, and so everyone's penalties
 and battery rewards.
+
+### The steps
 
 **Always copy the folder first, and pay from the copy,** with or without estimates. Records can
 change during a run, and a correction needs exactly those that were paid on. `rm -rf` clears any
@@ -223,16 +242,69 @@ still 0. The kinds come in this order, and each is in order of name.
 | correction | `Owner changed for aoki-barn: Aoki to Doi` | The site is in both folders, under different owners |
 | correction | `Terms changed for Baba: fee_percent, penalty_cap` | The owner is in both folders, and those values differ. 5 equals 5.00, a blank or absent estimate percentage equals 100, and no cap differs from every cap |
 
-These limits remain:
+## Limits
+
+### What the rules can't do
+
+- **Direction decides who pays.** A site that's 12 kWh over, when the rest are 10 short, pays for
+  the pool's 2 kWh surplus, although it made the miss smaller.
+- **An order excuses only its own site.** It can remove a surplus that would have offset another
+  site's shortage, even the same owner's. If one site is 5 kWh over and another 5 short, nobody
+  pays. If an order holds the first to its promise, the second pays for its 5 kWh.
+- **A meter can't say why output was lost.** So a site that cuts deeper than a partial order asks is
+  short by the difference. If a site can only obey an order by switching off, record a full stop.
+- **Breaking an order can cost nothing.** If a site under a full stop sends 10 kWh while another is
+  10 short, it's paid for all 10, and nobody pays a penalty.
+- **Batteries share one net saving,** so that the aggregator never pays for more than they saved
+  together. So one that makes the miss worse lowers the others' credit, and one that softens a
+  shortage gets nothing if another owner's battery made all of that shortage by charging. One that
+  wasn't needed, since another had covered the whole shortage, can still get a share.
+- **A battery's figure is taken on trust.** If a feed gives charging as positive, or gives an
+  impossible figure, it's accepted and can change the rewards.
+- **Readings can't show whether a promise was honest.** An owner who promises at one site, and
+  delivers from a battery at another, earns a reward at the aggregator's cost, as they would for
+  softening anyone's miss. The contract's battery percentage is the only guard.
+
+### Estimates and corrections
+
+- **One real reading is enough for `--estimate`.** If readings.csv is cut off after its first row,
+  the rest of the month is estimated and paid. So read the list of estimates.
+- **At a negative price, a lower estimate percentage makes giving money back more likely,** not
+  less. The owner is charged for less energy at first, and owes the rest when the reading arrives.
+- **`correct` trusts PAID to be what was paid.** If PAID has been edited since, or is an older copy,
+  the correction is wrong. The library's `correct` also doesn't check that both statements are for
+  one month.
 - **Contracts and sites have no dates.** A correction applies FOLDER's to the whole month. If a line
   shows a change that only began later, put the month's own owner or terms back in your copy, and
   run it again before you pay.
+
+### The files
+
 - **A lost order can't be seen.** It excuses nothing, so its site is charged as if there had been
   none.
 - **A figure that's cut short can't be seen.** If a file ends partway through its last figure, a
   promise of 10 is read as 1, and a battery's kWh may be read as blank.
-- A statement can't show a half hour that every site has lost, except by the count in its title, nor
-  a site that's gone from sites.csv with all its rows. A correction can, if PAID had them.
+- **A statement can't show every lost row.** It shows a half hour that every site has lost only by
+  the count in its title, and can't show a site that's gone from sites.csv with all its rows. A
+  correction shows both, if PAID had them.
+- **An unfinished last line can stop a run,** even if it's about next month. That happens when a
+  feed is partway through writing a row, so copy the folder again once it has finished.
+- **A CSV file that's a link to outside its folder is refused.** A copy made with `cp -RL` is
+  accepted.
+- **Names are matched exactly,** spaces and capitals included, both within a folder and between a
+  correction's two.
+- **Midnight is the next day's 00:00,** never 24:00.
+
+### Time and memory
+
+A full month of 10,000 sites is 1 GB of CSV, and its statement needs about 2 GB of memory. The time
+varies with the machine and how busy it is. It took 9 to 10 seconds when last measured, on four
+cores, and has taken 15 to 19 elsewhere. Other jobs on that month cost more:
+- A correction settles two months in turn, so it takes twice as long, and a tenth more memory.
+- Each half hour looks through all of a site's orders. So with a separate order for every site and
+  half hour, a statement takes five or six times as long, and 2.7 GB.
+- The longest list of estimates, with every other reading missing, needs 4 GB. It took 10 seconds
+  when last measured, and has taken 30.
 
 ## The library
 
@@ -353,7 +425,7 @@ Proved of a correction between two of those statements:
   For an owner who's in both, it tells of new terms just when their two contracts differ.
 
 Where the proofs stop:
-- They can't show that the records are complete. See "What to check before you pay".
+- They can't show that the records are complete. See "What to check before you pay" and "Limits".
 - The command is only tested: reading the files and their headers, blank readings, which rows are
   left out, which folder gets estimates, refusing the same folder twice, exit codes, and printing,
   including the lines to check. Its rule for whether a row's times were asked for is proved, but not
@@ -375,3 +447,20 @@ Where the proofs stop:
 - The proofs are about calls that return. Overflow is checked at run time, where it would stop the
   program. That the size limit keeps a month from overflowing is only tested.
 - They rely on the claims of Stet's own libraries, such as those for dates and for splitting money.
+
+## Finding your way in the code
+
+| Files in src/ | What they do |
+|-|-|
+| pool.stet | This is the library's front door. It has the pool's types, and lists the pool_ files that hold its calls and their proofs. |
+| half_hour.stet, shares.stet | They settle one half hour, and divide money so that none is made or lost. |
+| ledger.stet, contract.stet | They add up each owner's month, and apply their contract to it. |
+| statements.stet, estimates.stet | They put a month's statement together, with its list of estimates. |
+| correction.stet and its parts | They compare two statements of a month. |
+| period.stet, units.stet | They define half hours, energy and money. |
+| main.stet, folder.stet, folder_sheet.stet, report.stet | They are the command, which reads the files and prints. |
+
+A module's tests are in the .tests file beside it, and src/model.tests has the plain model. The
+command's tests are in src/command/, with a file for each subject, and the scripts in test/ run the
+built program. To check a change, run `stet prove --thorough`, and then
+`stet test --thorough --scripts`.
