@@ -1,5 +1,4 @@
-// Finds what each site sent in one half hour, and settles it. A month does this for each of its
-// own.
+// Finds what each site sent in one half hour, and settles it, for a breakdown or for a month.
 part of pool
 
 // Where orders overlap, the strictest applies.
